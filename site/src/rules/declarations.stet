@@ -1,0 +1,37 @@
+// Suppliers' declarations of origin, and the months in which they're valid.
+import time { YearMonth }
+
+// It covers all of a supplier's parts that are made in the region, from the first month to the
+// last.
+pub data Declaration { supplier: Text, first: YearMonth, last: YearMonth }
+
+pub type Status = valid(until: YearMonth) | expired(after: YearMonth) | missing
+
+fn Declaration.covers(self, month: YearMonth) -> Bool { @first <= month and month <= @last }
+
+// The suppliers who have a valid declaration in a month.
+pub fn declared_in(declarations: [Declaration], month: YearMonth) -> Set<Text> {
+  claim every supplier: Text {
+    result.has(supplier) == any filed in declarations {
+      filed.supplier == supplier and filed.first <= month and month <= filed.last
+    }
+  }
+
+  var declared = Set<Text>()
+  for filed in declarations {
+    if filed.covers(month) { declared.add(filed.supplier) }
+  }
+
+  declared
+}
+
+// Where a supplier stands in a month. A declaration that hasn't begun yet is as good as missing.
+pub fn status_of(declarations: [Declaration], supplier: Str, month: YearMonth) -> Status {
+  claim (result is :valid(_)) == any filed in declarations {
+    filed.supplier == supplier and filed.first <= month and month <= filed.last
+  }
+
+  begun = declarations.filter(filed => filed.supplier == supplier and filed.first <= month)
+  longest = begun.max_by(filed => filed.last) else return :missing
+  if month <= longest.last { :valid(longest.last) } else { :expired(longest.last) }
+}
