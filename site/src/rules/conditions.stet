@@ -6,9 +6,7 @@ import ./parts { Part }
 // `declared` has the suppliers whose declarations are valid, and `threshold` is what a car needs.
 pub data Conditions { rates: Rates, declared: Set<Text>, threshold: Percent }
 
-pub fn Conditions.cost(self, part: Part) -> Value {
-  part.price * @rates[Int(part.currency)]
-}
+pub fn Conditions.cost(self, part: Part) -> Value { part.price * @rates[Int(part.currency)] }
 
 pub fn Conditions.is_regional(self, part: Part) -> Bool {
   // A part with no valid declaration counts as foreign, and no declaration makes an import

@@ -1,0 +1,78 @@
+// What must never happen to an analyst, proved for every tree of parts and every set of rates.
+import ./conditions { Conditions }
+import ./content { content_of, qualifies, regional_value_of, value_of }
+import ./parts { Item, Model, parts_in }
+
+// However deeply its parts are nested, and whatever rolls up, a car is worth the sum of their
+// costs.
+pub proof fn each_cost_counts_once(model: Model, under: Conditions) {
+  spec parts = model.components.flat_map(item => parts_in(item))
+  claim content_of(model.components, under).total
+    == parts.sum(part => part.price * under.rates[Int(part.currency)])
+
+  items_sum_their_parts(model.components, under)
+}
+
+// A car can't be made to qualify by taking declarations away.
+pub proof fn losing_declarations_never_helps(model: Model, under: Conditions, suppliers: [Text]) {
+  claim if qualifies(model, under.without(suppliers)) { qualifies(model, under) }
+
+  spec fewer = under.without(suppliers)
+  prove every item in model.components { is_no_better(item, fewer, under) } by {
+    fewer_declarations_count_less(item, fewer, under)
+  }
+}
+
+// Rolling up can't make regional content out of nothing.
+pub proof fn undeclared_car_never_qualifies(model: Model, under: Conditions) {
+  require every name: Text { not under.declared.has(name) }
+  claim not qualifies(model, under)
+
+  prove every item in model.components { regional_value_of(item, under) == 0 } by {
+    undeclared_item_counts_nothing(item, under)
+  }
+}
+
+proof fn items_sum_their_parts(items: [Item], under: Conditions) {
+  spec parts = items.flat_map(item => parts_in(item))
+  claim items.sum(item => value_of(item, under))
+    == parts.sum(part => part.price * under.rates[Int(part.currency)])
+
+  if items.size > 0 {
+    if items[0] is :assembly(_, inner) { items_sum_their_parts(inner, under) }
+    items_sum_their_parts(items[1..], under)
+  }
+}
+
+spec fn is_no_better(item: Item, fewer: Conditions, more: Conditions) -> Bool {
+  value_of(item, fewer) == value_of(item, more)
+    and regional_value_of(item, fewer) <= regional_value_of(item, more) <= value_of(item, more)
+}
+
+proof fn fewer_declarations_count_less(item: Item, fewer: Conditions, more: Conditions) {
+  require fewer.rates == more.rates
+  require every name: Text {
+    if fewer.declared.has(name) { more.declared.has(name) }
+  }
+
+  claim is_no_better(item, fewer, more)
+
+  if item is :assembly(_, items) {
+    prove every inner in items { is_no_better(inner, fewer, more) } by {
+      fewer_declarations_count_less(inner, fewer, more)
+    }
+  }
+}
+
+proof fn undeclared_item_counts_nothing(item: Item, under: Conditions) {
+  require every name: Text { not under.declared.has(name) }
+  claim regional_value_of(item, under) == 0 and value_of(item, under) >= 0
+
+  if item is :assembly(_, items) {
+    prove every inner in items {
+      regional_value_of(inner, under) == 0 and value_of(inner, under) >= 0
+    } by {
+      undeclared_item_counts_nothing(inner, under)
+    }
+  }
+}
