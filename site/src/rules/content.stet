@@ -47,6 +47,13 @@ pub spec fn regional_value_of(item: Item, under: Conditions) -> Int {
   }
 }
 
+// Whether the agreement lets a car off its duty.
+pub spec fn is_duty_free(model: Model, under: Conditions) -> Bool {
+  value = model.components.sum(item => value_of(item, under))
+  regional = model.components.sum(item => regional_value_of(item, under))
+  value > 0 and regional * 100 >= value * under.threshold
+}
+
 // What an item adds to whatever it's fitted in. An assembly that qualifies is wholly regional.
 pub fn counted(item: Item, under: Conditions) -> Content {
   claim result.total == value_of(item, under)
@@ -84,16 +91,14 @@ pub fn content_of(items: [Item], under: Conditions) -> Content {
 }
 
 pub fn qualifies(model: Model, under: Conditions) -> Bool {
-  spec value = model.components.sum(item => value_of(item, under))
-  spec regional = model.components.sum(item => regional_value_of(item, under))
-  claim result == (value > 0 and regional * 100 >= value * under.threshold)
+  claim result == is_duty_free(model, under)
 
   content_of(model.components, under).meets(under.threshold)
 }
 
 // How far a car is above its threshold, in hundredths of a point. It's negative if it's below.
 pub fn margin_of(model: Model, under: Conditions) -> Int {
-  claim (result >= 0) == qualifies(model, under)
+  claim (result >= 0) == is_duty_free(model, under)
 
   content_of(model.components, under).share() - under.threshold * 100
 }

@@ -1,6 +1,7 @@
 // What must never happen to an analyst, proved for every tree of parts and every set of rates.
 import ./conditions { Conditions }
-import ./content { content_of, qualifies, regional_value_of, value_of }
+import ./content { content_of, is_duty_free, qualifies, regional_value_of, value_of }
+import ./duty { duty_at_stake, duty_on, duty_owed }
 import ./parts { Item, Model, parts_in }
 
 // However deeply its parts are nested, and whatever rolls up, a car is worth the sum of their
@@ -17,10 +18,7 @@ pub proof fn each_cost_counts_once(model: Model, under: Conditions) {
 pub proof fn losing_declarations_never_helps(model: Model, under: Conditions, suppliers: [Text]) {
   claim if qualifies(model, under.without(suppliers)) { qualifies(model, under) }
 
-  spec fewer = under.without(suppliers)
-  prove every item in model.components { is_no_better(item, fewer, under) } by {
-    fewer_declarations_count_less(item, fewer, under)
-  }
+  car_fares_no_better(model, under.without(suppliers), under)
 }
 
 // Rolling up can't make regional content out of nothing.
@@ -30,6 +28,35 @@ pub proof fn undeclared_car_never_qualifies(model: Model, under: Conditions) {
 
   prove every item in model.components { regional_value_of(item, under) == 0 } by {
     undeclared_item_counts_nothing(item, under)
+  }
+}
+
+// The duty at stake is just what the bill would rise by, so none is counted twice or left out.
+pub proof fn stake_is_the_rise_in_duty(models: [Model], under: Conditions, suppliers: [Text]) {
+  claim duty_owed(models, under) + duty_at_stake(models, under, suppliers)
+    == duty_owed(models, under.without(suppliers))
+
+  spec fewer = under.without(suppliers)
+  prove every model in models { fares_no_better(model, fewer, under) } by {
+    car_fares_no_better(model, fewer, under)
+  }
+}
+
+spec fn fares_no_better(model: Model, fewer: Conditions, more: Conditions) -> Bool {
+  duty_on(model, fewer) == duty_on(model, more)
+    and (is_duty_free(model, more) or not is_duty_free(model, fewer))
+}
+
+proof fn car_fares_no_better(model: Model, fewer: Conditions, more: Conditions) {
+  require fewer.rates == more.rates and fewer.threshold == more.threshold
+  require every name: Text {
+    if fewer.declared.has(name) { more.declared.has(name) }
+  }
+
+  claim fares_no_better(model, fewer, more)
+
+  prove every item in model.components { is_no_better(item, fewer, more) } by {
+    fewer_declarations_count_less(item, fewer, more)
   }
 }
 
