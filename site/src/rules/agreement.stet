@@ -3,7 +3,7 @@
 pub type Percent = Int where 1 <= it <= 100
 
 // A car is free of duty if at least this share of its value is regional.
-pub const car_threshold: Percent = 70
+pub const car_threshold: Percent = 75
 
 // An assembly counts as wholly regional if at least this share of its value is.
 pub const assembly_threshold: Percent = 60
