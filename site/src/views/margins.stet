@@ -1,0 +1,53 @@
+// The main chart, which has a lane for each model and the threshold down the middle.
+import ../rules/axis { position, reach }
+import ../rules/content { margin_of }
+import ../rules/parts { Model }
+import ../rules/ranking { verdict_for }
+import ../state/outlook
+import ../wording { points, signed }
+
+pub view Margins() {
+  <section class="panel margins" aria-label="Margins">
+    <header>
+      <h2>"Margin to the threshold"</h2>
+      <p>"Points of regional content to spare."</p>
+    </header>
+    <div class="chart">
+      <Axis/>
+      <div class="lanes">
+        <div class="backdrop"></div>
+        <ol>
+          for model in outlook.lineup key model.name { <Lane model={model}/> }
+        </ol>
+      </div>
+    </div>
+  </section>
+}
+
+view Axis() {
+  <div class="axis" aria-hidden="true">
+    for step in 0..=4 {
+      tick = (step - 2) * reach / 2
+      <span class.threshold={tick == 0} style.left="{position(tick * 100)}%">
+        if tick == 0 { "{outlook.under.threshold}%" } else { {signed(tick)} }
+      </span>
+    }
+  </div>
+}
+
+view Lane(model: Model) {
+  live margin = margin_of(model, outlook.under)
+
+  <li class="lane {verdict_for(@margin).name}">
+    <span class="name">{model.name}</span>
+    <div class="track">
+      <span
+        class="stem"
+        style.left="{position(min(@margin, 0))}%"
+        style.right="{100.0 - position(max(@margin, 0))}%"
+      ></span>
+      <span class="dot" style.left="{position(@margin)}%"></span>
+    </div>
+    <span class="margin">{points(@margin)}</span>
+  </li>
+}

@@ -1,0 +1,27 @@
+.masthead {
+  display: flex;
+  flex-wrap: wrap;
+  align-items: center;
+  justify-content: space-between;
+  gap: 1rem 2.5rem;
+  padding: 1.1rem var(--page-gutter);
+  background: #10282c;
+  color: #f1f6f4;
+  color-scheme: dark;
+}
+
+h1 { margin: 0.1rem 0 0.2rem; font-size: 1.6rem; letter-spacing: -0.02em; }
+.titles p { margin: 0; color: #b2c7c5; }
+
+.titles .eyebrow {
+  color: #6fd3c1;
+  font-size: 0.72rem;
+  font-weight: 600;
+  letter-spacing: 0.08em;
+  text-transform: uppercase;
+}
+
+.figures { display: flex; flex-wrap: wrap; gap: 0.75rem 1.5rem; margin: 0; }
+.figures div { padding-left: 0.8rem; border-left: 2px solid var(--tone, #6fd3c1); }
+.figures dt, .figures dd { margin: 0; color: #b2c7c5; font-size: 0.8rem; line-height: 1.3; }
+.figures dt + dd { color: #f1f6f4; font-size: 1.6rem; font-weight: 650; letter-spacing: -0.02em; }

@@ -1,0 +1,51 @@
+// The top of the page, with the fleet's figures for the month. No filter changes these.
+import ../data/rates { months }
+import ../rules/content { margin_of }
+import ../rules/duty { duty_owed }
+import ../rules/ranking { edge_points, verdict_for }
+import ../state/outlook
+import ../wording { month_name, short_euros }
+
+pub view Masthead() {
+  <header class="masthead">
+    <div class="titles">
+      <p class="eyebrow">"Tessel Motors · Northern Arc Agreement"</p>
+      <h1>"Regional Content Margins"</h1>
+      <p>"A car is free of duty when {outlook.under.threshold}% of its value is regional."</p>
+    </div>
+    <Figures/>
+    <label>
+      {month_name(outlook.month.date)}
+      <input
+        type="range"
+        aria-label="Month"
+        min="0"
+        max={months.size - 1}
+        value={outlook.month_index}
+        on.input={outlook.show_month(value)}
+      />
+    </label>
+  </header>
+}
+
+view Figures() {
+  live verdicts = outlook.lineup.map(model => verdict_for(margin_of(model, outlook.under)))
+
+  <dl class="figures">
+    <div>
+      <dt>"Duty-free"</dt>
+      <dd>"{@verdicts.count(it => it != :failing)} of {@verdicts.size}"</dd>
+      <dd>"models qualify"</dd>
+    </div>
+    <div class="on_edge">
+      <dt>"On the edge"</dt>
+      <dd>"{@verdicts.count(it => it == :on_edge)}"</dd>
+      <dd>"by under {edge_points} points"</dd>
+    </div>
+    <div class="failing">
+      <dt>"Duty owed"</dt>
+      <dd>{short_euros(duty_owed(outlook.lineup, outlook.under))}</dd>
+      <dd>"this month"</dd>
+    </div>
+  </dl>
+}

@@ -1,0 +1,43 @@
+// How the page writes its figures.
+import time { YearMonth }
+
+const month_names: List<Text> = [
+  "January", "February", "March", "April", "May", "June", "July", "August", "September", "October",
+  "November", "December",
+]
+
+pub fn month_name(month: YearMonth) -> Text { "{month_names[month.month - 1]} {month.year}" }
+
+pub fn short_month(month: YearMonth) -> Text {
+  "{month_names[month.month - 1].first_bytes(3)} {month.year}"
+}
+
+// This and the next two take hundredths.
+fn two_places(hundredths: Int) -> Text { "{hundredths / 100}.{(hundredths % 100).zero_pad(2)}" }
+
+pub fn percent(hundredths: Int) -> Text { "{two_places(hundredths)}%" }
+
+pub fn points(hundredths: Int) -> Text { "{sign(hundredths)}{two_places(hundredths.abs())}" }
+
+pub fn signed(number: Int) -> Text {
+  if number == 0 { "0" } else { "{sign(number)}{number.abs()}" }
+}
+
+fn sign(number: Int) -> Str {
+  if number < 0 { "−" } else { "+" }
+}
+
+pub fn euros(amount: Int) -> Text { "€{amount.with_commas()}" }
+
+// A sum for a chart, where there's no room for all its digits.
+pub fn short_euros(amount: Int) -> Text {
+  if amount < 1000 { return euros(amount) }
+  if amount < 999_500 { return "€{(amount + 500) / 1000}k" }
+  tenths = (amount + 50_000) / 100_000
+  "€{tenths / 10}.{tenths % 10}m"
+}
+
+expect [-1, 0, 1205].map(points) == ["−0.01", "+0.00", "+12.05"]
+
+expect [999, 1500, 999_499, 999_500, 15_250_000].map(short_euros)
+  == ["€999", "€2k", "€999k", "€1.0m", "€15.3m"]
