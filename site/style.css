@@ -10,9 +10,11 @@
   --clear: light-dark(#128575, #4cc5b0);
   --on-edge: light-dark(#dd9100, #f2b63e);
   --failing: light-dark(#cf3f35, #ff8073);
+  --brush: light-dark(#3558c7, #8fa8ff);
 }
 
-body { background: light-dark(#f3f2ee, #111413); font-variant-numeric: tabular-nums; }
+html, body { background: light-dark(#f3f2ee, #111413); }
+body { font-variant-numeric: tabular-nums; }
 
 /* These are named for the verdicts, and color whatever is drawn inside them. */
 .clear { --tone: var(--clear); --tone-text: var(--primary-text); }

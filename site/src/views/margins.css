@@ -50,4 +50,8 @@ ol { margin: 0; padding: 0; list-style: none; }
   box-shadow: 0 0 0 1.5px var(--card);
 }
 
+.name { font-weight: 600; }
 .margin { color: var(--tone-text); font-weight: 600; text-align: right; }
+
+.outside .name, .outside .margin { color: var(--muted-foreground); font-weight: 400; }
+.outside .track span { opacity: 0.35; }

@@ -3,14 +3,16 @@ import ../rules/axis { position, reach }
 import ../rules/content { margin_of }
 import ../rules/parts { Model }
 import ../rules/ranking { verdict_for }
+import ../state/brushing
 import ../state/outlook
 import ../wording { points, signed }
+import ./brush { Brush, BrushControls }
 
 pub view Margins() {
   <section class="panel margins" aria-label="Margins">
     <header>
       <h2>"Margin to the threshold"</h2>
-      <p>"Points of regional content to spare."</p>
+      <p>"Points to spare. Drag across the lanes to filter the other charts."</p>
     </header>
     <div class="chart">
       <Axis/>
@@ -19,7 +21,9 @@ pub view Margins() {
         <ol>
           for model in outlook.lineup key model.name { <Lane model={model}/> }
         </ol>
+        <Brush/>
       </div>
+      <BrushControls/>
     </div>
   </section>
 }
@@ -38,7 +42,7 @@ view Axis() {
 view Lane(model: Model) {
   live margin = margin_of(model, outlook.under)
 
-  <li class="lane {verdict_for(@margin).name}">
+  <li class="lane {verdict_for(@margin).name}" class.outside={not brushing.span.has(@margin)}>
     <span class="name">{model.name}</span>
     <div class="track">
       <span

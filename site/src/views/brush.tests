@@ -1,0 +1,59 @@
+import test_tabs { BrowserTab, css, open_tab }
+
+with test_tabs
+
+fn point_at(tab: BrowserTab, points: F64) {
+  width = tab.bounding_box(css(".brush")).width
+  tab.point_at(css(".brush"), (points + 20.0) / 40.0 * width, 30.0)
+}
+
+fn start_drag(tab: BrowserTab, from: F64, to: F64) {
+  point_at(tab, from)
+  tab.pointer_down()
+  point_at(tab, to)
+}
+
+fn summary(tab: BrowserTab) -> Text { tab.texts(css(".brushed")).join("") }
+
+test "the brush starts on the models nearest the threshold" {
+  tab = open_tab("/")
+  expect summary(tab) == "7 of 17 models, −3 to +3"
+  expect tab.attribute(css(".band"), "style") == "left: 42.5%; right: 42.5%;"
+}
+
+test "a drag brushes the models that it covers, and ends when it's let go" {
+  tab = open_tab("/")
+  start_drag(tab, -10.0, -5.0)
+  tab.pointer_up()
+  point_at(tab, 12.0)
+  expect summary(tab) == "3 of 17 models, −10 to −5"
+  expect tab.texts(css(".lane:not(.outside) .name")) == ["Merlin", "Dunlin Electric", "Curlew"]
+}
+
+test "Escape undoes a drag, even if the pointer goes on moving" {
+  tab = open_tab("/")
+  start_drag(tab, 0.0, 7.0)
+  expect summary(tab) == "5 of 17 models, +4 to +10"
+  tab.press("escape")
+  point_at(tab, 12.0)
+  tab.pointer_up()
+  expect summary(tab) == "7 of 17 models, −3 to +3"
+}
+
+test "a drag that ends where it began leaves the brush as it was" {
+  tab = open_tab("/")
+  start_drag(tab, 8.0, 14.0)
+  point_at(tab, 8.0)
+  tab.pointer_up()
+  expect summary(tab) == "7 of 17 models, −3 to +3"
+}
+
+test "the slider and the presets move the brush too" {
+  tab = open_tab("/")
+  tab.type("Least margin", "1")
+  expect tab.texts(css(".lane:not(.outside) .name")) == ["Dunlin Hybrid", "Curlew Electric"]
+  tab.click("Failing")
+  expect summary(tab) == "6 of 17 models, −20 to 0"
+  tab.click("All")
+  expect summary(tab) == "17 of 17 models" and tab.count(css(".band")) == 0
+}
