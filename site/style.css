@@ -11,6 +11,7 @@
   --on-edge: light-dark(#dd9100, #f2b63e);
   --failing: light-dark(#cf3f35, #ff8073);
   --brush: light-dark(#3558c7, #8fa8ff);
+  --brush-soft: color-mix(in srgb, var(--brush) 13%, var(--card));
 }
 
 html, body { background: light-dark(#f3f2ee, #111413); }
@@ -21,12 +22,30 @@ body { font-variant-numeric: tabular-nums; }
 .on_edge { --tone: var(--on-edge); --tone-text: var(--warning); }
 .failing { --tone: var(--failing); --tone-text: var(--destructive); }
 
+/* These are named for the origins of parts. */
+.swatch.imported { background: light-dark(#475264, #8f9bb0); }
+.swatch.undeclared { background: light-dark(#b843a3, #e07ccd); }
+.swatch.declared { background: light-dark(#2a9d8b, #35a996); }
+
+.swatch.rolled_up {
+  background: repeating-linear-gradient(135deg, #58bba9 0 2px, light-dark(#cdece5, #1d4a43) 2px 4px);
+}
+
+main { max-width: 110rem; margin-inline: auto; padding: 0.4rem var(--page-gutter) 2rem; }
+
 .board {
   display: grid;
   grid-template-columns: repeat(3, minmax(0, 1fr));
-  gap: 0.9rem;
-  padding: 0.9rem var(--page-gutter);
+  grid-template-areas:
+    "margins suppliers countries"
+    "margins suppliers components";
+  gap: 0.8rem;
+  margin-top: 0.4rem;
 }
+
+.margins { grid-area: margins; }
+.by-country { grid-area: countries; }
+.by-component { grid-area: components; }
 
 .panel {
   display: flex;
@@ -41,6 +60,8 @@ body { font-variant-numeric: tabular-nums; }
 
 .panel h2 { margin: 0; font-size: 1.05rem; }
 .panel > header p { margin: 0.1rem 0 0; color: var(--muted-foreground); font-size: 0.85rem; }
+
+.nothing { margin: auto; padding: 1.5rem; color: var(--muted-foreground); text-align: center; }
 
 @media (prefers-reduced-motion: reduce) {
   * { transition: none !important; }

@@ -1,11 +1,19 @@
+import widgets/tooltips { Tooltips }
 import ./views/margins { Margins }
 import ./views/masthead { Masthead }
+import ./views/spending { Key, Spending }
 
 view Page() {
   <div class="app">
     <Masthead/>
-    <main class="board">
-      <Margins/>
+    <main>
+      <Key/>
+      <div class="board">
+        <Margins/>
+        <Spending facet={:country} title="Countries"/>
+        <Spending facet={:component} title="Components"/>
+      </div>
     </main>
+    <Tooltips/>
   </div>
 }

@@ -1,0 +1,16 @@
+// Helpers for reading the page back.
+import test_tabs { BrowserTab, css }
+
+// The texts of whatever matches each selector, joined row by row.
+pub fn rows(tab: BrowserTab, selectors: [Text]) -> List<Text> {
+  columns = selectors.map(selector => tab.texts(css(selector)))
+  List.filled_by(columns[0].size, at => columns.map(column => column[at]).join(" "))
+}
+
+pub fn style(tab: BrowserTab, selector: Str) -> Text {
+  tab.attribute(css(selector), "style") else ""
+}
+
+pub fn headline_figures(tab: BrowserTab) -> List<Text> { tab.texts(css(".figures dt + dd")) }
+
+pub fn margins(tab: BrowserTab) -> List<Text> { rows(tab, [".lane .name", ".lane .margin"]) }
