@@ -1,0 +1,53 @@
+// Which cars and assemblies qualify under one set of conditions, but not under another.
+import ./agreement { assembly_threshold }
+import ./conditions { Conditions }
+import ./content { content_of, is_duty_free, qualifies, regional_value_of, value_of }
+import ./parts { Item, Model }
+
+pub fn fallen_cars(models: [Model], before: Conditions, after: Conditions) -> List<Model> {
+  claim result
+    == models.filter(model => is_duty_free(model, before) and not is_duty_free(model, after))
+
+  var fallen = List<Model>()
+  for model in models {
+    if qualifies(model, before) and not qualifies(model, after) { fallen.push(model) }
+  }
+
+  fallen
+}
+
+// An assembly that falls, and its regional shares in hundredths of a percent.
+pub data Fall { name: Text, before: Int, after: Int }
+
+// An inner assembly comes before the one that it's in, which is the order in which they topple.
+pub fn fallen_assemblies(items: [Item], before: Conditions, after: Conditions) -> List<Fall> {
+  claim result.map(fall => fall.name) == items.flat_map(item => names_fallen(item, before, after))
+
+  var falls = List<Fall>()
+  for item in items {
+    :assembly(name, inner) = item else continue
+    falls.append(fallen_assemblies(inner, before, after))
+    (was, now) = (content_of(inner, before), content_of(inner, after))
+    if was.meets(assembly_threshold) and not now.meets(assembly_threshold) {
+      falls.push(Fall { name, before: was.share(), after: now.share() })
+    }
+  }
+
+  falls
+}
+
+spec fn names_fallen(item: Item, before: Conditions, after: Conditions) -> [Text] {
+  match item {
+    :part(_) => []
+    :assembly(name, items) => {
+      inside = items.flat_map(inner => names_fallen(inner, before, after))
+      if rolls_up(items, before) and not rolls_up(items, after) { inside + [name] } else { inside }
+    }
+  }
+}
+
+spec fn rolls_up(items: [Item], under: Conditions) -> Bool {
+  value = items.sum(item => value_of(item, under))
+  value > 0
+    and items.sum(item => regional_value_of(item, under)) * 100 >= value * assembly_threshold
+}
