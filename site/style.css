@@ -10,6 +10,7 @@
   --clear: light-dark(#128575, #4cc5b0);
   --on-edge: light-dark(#dd9100, #f2b63e);
   --failing: light-dark(#cf3f35, #ff8073);
+  --undeclared: light-dark(#ad3898, #e07ccd);
   --brush: light-dark(#3558c7, #8fa8ff);
   --brush-soft: color-mix(in srgb, var(--brush) 13%, var(--card));
 }
@@ -24,7 +25,7 @@ body { font-variant-numeric: tabular-nums; }
 
 /* These are named for the origins of parts. */
 .swatch.imported { background: light-dark(#475264, #8f9bb0); }
-.swatch.undeclared { background: light-dark(#b843a3, #e07ccd); }
+.swatch.undeclared { background: var(--undeclared); }
 .swatch.declared { background: light-dark(#2a9d8b, #35a996); }
 
 .swatch.rolled_up {
@@ -35,7 +36,7 @@ main { max-width: 110rem; margin-inline: auto; padding: 0.4rem var(--page-gutter
 
 .board {
   display: grid;
-  grid-template-columns: repeat(3, minmax(0, 1fr));
+  grid-template-columns: minmax(0, 1.2fr) minmax(0, 1.05fr) minmax(0, 1fr);
   grid-template-areas:
     "margins suppliers countries"
     "margins suppliers components";
@@ -44,6 +45,7 @@ main { max-width: 110rem; margin-inline: auto; padding: 0.4rem var(--page-gutter
 }
 
 .margins { grid-area: margins; }
+.by-supplier { grid-area: suppliers; }
 .by-country { grid-area: countries; }
 .by-component { grid-area: components; }
 

@@ -34,6 +34,11 @@ pub table Supplier | label: Str            | country: Country | currency: Curren
   mesquite         | "Mesquite Silicon"    | :usa             | :dollar
 }
 
+pub fn supplier_named(name: Str) -> Supplier {
+  Supplier.all.first_where(supplier => supplier.label == name)
+    else panic("every part's supplier is in the table")
+}
+
 // Calder Tyres has never filed one, and the suppliers outside the region can't.
 pub const filings: List<Declaration> = [
   filed(:rheinfeld, "2025-01", "2027-12"),

@@ -1,0 +1,114 @@
+// The supplier chart. It's a table too, so that it can be sorted and searched.
+import fields
+import extra/data_table { Query, column }
+import ../data/suppliers { filings, supplier_named }
+import ../rules/breakdown { Bar }
+import ../rules/declarations { status_of }
+import ../rules/duty { duty_at_stake }
+import ../rules/money { to_euros }
+import ../state/brushing
+import ../state/filtering
+import ../state/outlook
+import ../state/picking
+import ../wording { short_euros }
+import ./spending { NothingToShow, Stack }
+
+pub data Row { name: Text, spend: Int, stake: Int, amounts: [Int; 4] }
+pub Row is fields.Fields
+
+const columns = [
+  column("name", "Supplier"),
+  column("spend", "Spend", searchable: false),
+  column("stake", "At stake", searchable: false),
+]
+
+// The filters choose the rows and their spending, but what's at stake is judged on whole cars.
+fn row_for(bar: Bar) -> Row {
+  stake = duty_at_stake(brushing.brushed, outlook.under, [bar.label])
+  Row { name: bar.label, spend: to_euros(bar.total()), stake, amounts: bar.amounts }
+}
+
+pub view SupplierChart() {
+  var query = Query { page_size: 100 }
+  live bars = filtering.chart(:supplier)
+  live longest = @bars.map(bar => bar.total()).max() else 1
+  live rows = @bars.map(bar => row_for(bar)).sorted_by(row => -row.spend)
+  live table = data_table.table(
+    @rows,
+    row => row.name,
+    columns,
+    @query,
+    default_sort: "-stake",
+    on.query: @query = value,
+  )
+
+  <section class="panel by-supplier" aria-label="Suppliers">
+    <header>
+      <div class="title">
+        <h2>"Suppliers"</h2>
+        <data_table.Search table={@table} label="Find a supplier"/>
+      </div>
+      <p>"Click one to see what fails without its declaration, or tick several."</p>
+    </header>
+    if @rows.is_empty() {
+      <NothingToShow/>
+    } else {
+      <data_table.Table
+        table={@table}
+        label="Spend and duty at stake by supplier"
+        cards={false}
+        class="scroller"
+      >
+        view cell(row, field) {
+          match field {
+            "name" => <Name name={row.name}/>
+            "spend" => <span class="spend">
+              <Stack bar={Bar { label: row.name, amounts: row.amounts }} longest={@longest}/>
+              <span class="total">{short_euros(row.spend)}</span>
+            </span>
+            else => <Stake row={row}/>
+          }
+        }
+      </data_table.Table>
+      <Together names={@table.matching_rows().map(row => row.name)}/>
+    }
+  </section>
+}
+
+// The column can't be added up, since several suppliers can sink the same car.
+view Together(names: List<Text>) {
+  <p class="together">
+    <span>"Without all of these, each car counted once"</span>
+    <strong>{short_euros(duty_at_stake(brushing.brushed, outlook.under, names))}</strong>
+  </p>
+}
+
+view Name(name: Str) {
+  live is_picked = picking.picked.has(name)
+
+  <span class="supplier">
+    <input
+      type="checkbox"
+      aria-label="Include {name}"
+      checked={@is_picked}
+      on.change={picking.include(name, checked)}
+    />
+    <button class="plain label" aria-pressed={@is_picked} on.click={picking.pick_only(name)}>
+      {name}
+    </button>
+  </span>
+}
+
+// A supplier with no declaration has none to lose, so its cell says why.
+view Stake(row: Row) {
+  live is_abroad = not supplier_named(row.name).country.is_in_region
+
+  <span class="stake">
+    match status_of(filings, row.name, outlook.month.date) {
+      :valid(_) => <span class.some={row.stake > 0}>{short_euros(row.stake)}</span>
+      :expired(_) => <span class="lapsed">"Expired"</span>
+      :missing if @is_abroad => "Abroad"
+      :missing => <span class="lapsed">"Not filed"</span>
+    }
+  </span>
+}
