@@ -44,6 +44,14 @@ main { max-width: 110rem; margin-inline: auto; padding: 0.4rem var(--page-gutter
   margin-top: 0.4rem;
 }
 
+/* The impact panel opens beside the supplier that was clicked, and the other charts make way. */
+.board:has(.impact) {
+  grid-template-areas:
+    "margins suppliers impact"
+    "countries components .";
+}
+
+.impact { grid-area: impact; }
 .margins { grid-area: margins; }
 .by-supplier { grid-area: suppliers; }
 .by-country { grid-area: countries; }

@@ -1,4 +1,6 @@
 import widgets/tooltips { Tooltips }
+import ./state/picking
+import ./views/impact_panel { ImpactPanel }
 import ./views/margins { Margins }
 import ./views/masthead { Masthead }
 import ./views/spending { Key, Spending }
@@ -12,6 +14,7 @@ view Page() {
       <div class="board">
         <Margins/>
         <SupplierChart/>
+        if not picking.picked.is_empty() { <ImpactPanel/> }
         <Spending facet={:country} title="Countries"/>
         <Spending facet={:component} title="Components"/>
       </div>

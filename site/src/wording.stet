@@ -1,5 +1,6 @@
 // How the page writes its figures.
 import time { YearMonth }
+import ./rules/declarations { Status }
 
 const month_names: List<Text> = [
   "January", "February", "March", "April", "May", "June", "July", "August", "September", "October",
@@ -10,6 +11,14 @@ pub fn month_name(month: YearMonth) -> Text { "{month_names[month.month - 1]} {m
 
 pub fn short_month(month: YearMonth) -> Text {
   "{month_names[month.month - 1].first_bytes(3)} {month.year}"
+}
+
+pub fn status_text(status: Status) -> Text {
+  match status {
+    :valid(until) => "Declaration valid through {short_month(until)}"
+    :expired(after) => "Declaration expired after {short_month(after)}"
+    :missing => "No declaration on file"
+  }
 }
 
 // This and the next two take hundredths.

@@ -1,5 +1,16 @@
 // The suppliers whose declarations the analyst is asking about.
+import ./outlook
+
 pub var picked = List<Text>()
+
+// If none of them has a declaration to lose, the useful question is what getting one would win.
+pub live is_withdrawing = @picked.any(supplier => outlook.under.declared.has(supplier))
+
+pub live supposed = if @is_withdrawing {
+  outlook.under.without(@picked)
+} else {
+  outlook.under.including(@picked)
+}
 
 // A second click on the only supplier that's picked lets go of it.
 pub fn pick_only(supplier: Str) {
@@ -10,3 +21,5 @@ pub fn include(supplier: Str, is_included: Bool) {
   @picked.retain(other => other != supplier)
   if is_included { @picked.push(supplier) }
 }
+
+pub fn clear() { @picked = [] }

@@ -55,3 +55,18 @@ ol { margin: 0; padding: 0; list-style: none; }
 
 .outside .name, .outside .margin { color: var(--muted-foreground); font-weight: 400; }
 .outside .track span { opacity: 0.35; }
+
+.trail { translate: 0 -50%; border-top: 2px dotted var(--tone); }
+
+.ghost-dot {
+  width: 11px;
+  height: 11px;
+  translate: -50% -50%;
+  border: 2px solid var(--tone);
+  border-radius: 50%;
+  background: var(--card);
+}
+
+/* A move that leaves the verdict as it was is drawn quietly. */
+.move:not(.crosses) { --tone: var(--input); }
+.outside .crosses span { opacity: 0.8; }

@@ -5,6 +5,7 @@ import ../rules/parts { Model }
 import ../rules/ranking { verdict_for }
 import ../state/brushing
 import ../state/outlook
+import ../state/picking
 import ../wording { points, signed }
 import ./brush { Brush, BrushControls }
 
@@ -41,6 +42,7 @@ view Axis() {
 
 view Lane(model: Model) {
   live margin = margin_of(model, outlook.under)
+  live supposed = margin_of(model, picking.supposed)
 
   <li class="lane {verdict_for(@margin).name}" class.outside={not brushing.span.has(@margin)}>
     <span class="name">{model.name}</span>
@@ -50,8 +52,21 @@ view Lane(model: Model) {
         style.left="{position(min(@margin, 0))}%"
         style.right="{100.0 - position(max(@margin, 0))}%"
       ></span>
+      if @supposed != @margin { <Move from={@margin} to={@supposed}/> }
       <span class="dot" style.left="{position(@margin)}%"></span>
     </div>
     <span class="margin">{points(@margin)}</span>
   </li>
+}
+
+// Where a model would go if the picked suppliers' declarations changed.
+view Move(from: Int, to: Int) {
+  <div class="move {verdict_for(to).name}" class.crosses={(from < 0) != (to < 0)}>
+    <span
+      class="trail"
+      style.left="{position(min(from, to))}%"
+      style.right="{100.0 - position(max(from, to))}%"
+    ></span>
+    <span class="ghost-dot" style.left="{position(to)}%"></span>
+  </div>
 }

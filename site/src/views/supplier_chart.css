@@ -2,12 +2,14 @@
 .title :global(input) { width: 10rem; min-height: 0; height: 1.6rem; font-size: 0.85rem; }
 
 /* The table takes the height that its neighbors leave it, and scrolls. */
-.scroller { --background: var(--card); flex: 1 1 0; min-height: 24rem; margin-inline: -0.5rem; overflow: auto; border: 0; font-size: 0.85rem; }
-.scroller :global(tr) { position: relative; height: 1.65rem; }
+.scroller { flex: 1 1 0; min-height: 24rem; margin-inline: -0.5rem; overflow: auto; border: 0; font-size: 0.85rem; }
+.scroller :global(tr) { --row-background: var(--card); position: relative; height: 1.65rem; }
 .scroller :global(td), .scroller :global(th) { height: auto; padding: 0 0.5rem; }
 .scroller :global(td) { border: 0; }
+.scroller :global(th) { background: var(--card); }
+.scroller :global(tbody tr:hover) { --row-background: var(--secondary); }
 .scroller :global(td:nth-child(2)) { width: 100%; }
-.scroller :global(tr:has([aria-pressed="true"])) { --row-background: var(--brush-soft); }
+.scroller :global(tbody tr:has([aria-pressed="true"])) { --row-background: var(--brush-soft); }
 
 .supplier { display: flex; align-items: center; gap: 0.45rem; }
 .supplier input { position: relative; z-index: 1; margin: 0; }

@@ -1,0 +1,150 @@
+// What would happen to the whole fleet if the picked suppliers' declarations changed.
+import icons { Icon }
+import ../data/suppliers { filings, supplier_named }
+import ../rules/agreement { assembly_threshold }
+import ../rules/content { margin_of, qualifies }
+import ../rules/declarations { status_of }
+import ../rules/duty { duty_lost, monthly_duty }
+import ../rules/impact { Fall, fallen_assemblies, fallen_cars }
+import ../rules/parts { Model }
+import ../state/brushing
+import ../state/outlook
+import ../state/picking
+import ../wording { euros, points, status_text }
+
+// Winning a declaration is losing one in reverse, so both are worked out as a fall.
+live better = if picking.is_withdrawing { outlook.under } else { picking.supposed }
+live worse = if picking.is_withdrawing { picking.supposed } else { outlook.under }
+
+live turned = fallen_cars(outlook.lineup, @better, @worse)
+
+live shaken = outlook.lineup.filter(model => {
+  qualifies(model, @better) == qualifies(model, @worse)
+    and not fallen_assemblies(model.components, @better, @worse).is_empty()
+})
+
+pub view ImpactPanel() {
+  live is_abroad = picking.picked.all(name => not supplier_named(name).country.is_in_region)
+
+  <section
+    class="panel impact"
+    aria-label="Impact"
+    class.failing={picking.is_withdrawing}
+    class.clear={not picking.is_withdrawing}
+  >
+    <Heading is_abroad={@is_abroad}/>
+    if @is_abroad {
+      <p class="nothing">
+        "Parts made outside the region count as foreign already, and no declaration can change that. Nothing is at stake."
+      </p>
+    } else {
+      <Total/>
+      <div class="cars" tabindex="0" role="group" aria-label="Cars and assemblies">
+        <Lists/>
+      </div>
+    }
+  </section>
+}
+
+view Heading(is_abroad: Bool) {
+  live who = if picking.picked is [only] { only } else { "{picking.picked.size} suppliers" }
+
+  <header>
+    <div class="title">
+      <h2>
+        if is_abroad {
+          {@who}
+        } else if picking.is_withdrawing {
+          "Without {@who}"
+        } else {
+          "If {@who} declared"
+        }
+      </h2>
+      <button class="ghost icon small" aria-label="Close the impact" on.click={picking.clear()}>
+        <Icon name={icons.x}/>
+      </button>
+    </div>
+    for name in picking.picked {
+      country = supplier_named(name).country
+      <p class="who">
+        if picking.picked.size > 1 { "{name} · " } else { "{country.label} · " }
+        if country.is_in_region {
+          {status_text(status_of(filings, name, outlook.month.date))}
+        } else {
+          "Outside the region"
+        }
+      </p>
+    }
+  </header>
+}
+
+view Total() {
+  <div class="total">
+    <strong>{euros(duty_lost(outlook.lineup, @better, @worse))}</strong>
+    if picking.is_withdrawing { " of duty at stake a month" } else { " of duty saved a month" }
+    if not @turned.is_empty() {
+      <small>
+        "That's for the whole fleet. The brushed models have {euros(duty_lost(brushing.brushed, @better, @worse))} of it."
+      </small>
+    }
+  </div>
+}
+
+view Lists() {
+  live verb = if picking.is_withdrawing { "fail" } else { "qualify" }
+
+  if @turned.is_empty() {
+    <h3>"No model would {@verb} because of this"</h3>
+  } else {
+    <h3>"{@turned.size.with_noun("model", "models")} would {@verb}, with these assemblies"</h3>
+    <ul class="turned">
+      for model in @turned key model.name { <Car model={model} is_turned={true}/> }
+    </ul>
+  }
+  if not @shaken.is_empty() {
+    <h3>"Assemblies would {@verb} here, but the verdict stands"</h3>
+    <ul class="shaken">
+      for model in @shaken key model.name { <Car model={model} is_turned={false}/> }
+    </ul>
+  }
+}
+
+view Car(model: Model, is_turned: Bool) {
+  live falls = fallen_assemblies(model.components, @better, @worse)
+
+  <li>
+    <span class="name">{model.name}</span>
+    <span class="shift">
+      "{points(margin_of(model, outlook.under))} → {points(margin_of(model, picking.supposed))}"
+    </span>
+    <span class="duty">
+      if is_turned {
+        {euros(monthly_duty(model, outlook.under))}
+      } else if qualifies(model, outlook.under) {
+        "Still free"
+      } else {
+        "Pays anyway"
+      }
+    </span>
+    <span class="assemblies">
+      for at, fall in @falls key at { <Assembly fall={fall}/> }
+      if @falls.is_empty() { "No assembly changes sides. The parts alone tip it." }
+    </span>
+  </li>
+}
+
+view Assembly(fall: Fall) {
+  (from, to) = if picking.is_withdrawing {
+    (fall.before, fall.after)
+  } else {
+    (fall.after, fall.before)
+  }
+
+  <span
+    class="assembly"
+    data-tip="Its regional share. At {assembly_threshold}% or more, it counts as wholly regional."
+  >
+    "{fall.name} "
+    <small>"{from / 100}% → {to / 100}%"</small>
+  </span>
+}
