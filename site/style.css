@@ -71,6 +71,9 @@ main { max-width: 110rem; margin-inline: auto; padding: 0.4rem var(--page-gutter
 .panel h2 { margin: 0; font-size: 1.05rem; }
 .panel > header p { margin: 0.1rem 0 0; color: var(--muted-foreground); font-size: 0.85rem; }
 
+button.name { min-height: 0; font-size: inherit; text-align: left; white-space: nowrap; }
+button.name:hover { text-decoration: underline; }
+
 .nothing { margin: auto; padding: 1.5rem; color: var(--muted-foreground); text-align: center; }
 
 @media (prefers-reduced-motion: reduce) {

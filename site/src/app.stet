@@ -1,8 +1,10 @@
 import widgets/tooltips { Tooltips }
+import ./state/inspecting
 import ./state/picking
 import ./views/impact_panel { ImpactPanel }
 import ./views/margins { Margins }
 import ./views/masthead { Masthead }
+import ./views/model_sheet { ModelSheet }
 import ./views/spending { Key, Spending }
 import ./views/supplier_chart { SupplierChart }
 
@@ -19,6 +21,7 @@ view Page() {
         <Spending facet={:component} title="Components"/>
       </div>
     </main>
+    if inspecting.opened is some(model) { <ModelSheet key={model.name} model={model}/> }
     <Tooltips/>
   </div>
 }

@@ -12,6 +12,9 @@ pub live supposed = if @is_withdrawing {
   outlook.under.including(@picked)
 }
 
+pub live who = if @picked is [only] { only } else { "{@picked.size} suppliers" }
+pub live question = if @is_withdrawing { "Without {@who}" } else { "If {@who} declared" }
+
 // A second click on the only supplier that's picked lets go of it.
 pub fn pick_only(supplier: Str) {
   @picked = if @picked == [supplier] { [] } else { [supplier] }

@@ -8,30 +8,32 @@ import ../wording { signed }
 // A press that wanders fewer pixels than this is still a click.
 const slack = 4.0
 
-data Drag { pointer: Int, grip: Grip, start_x: F64, before: Band, has_moved: Bool = false }
+data Drag { pointer: Int, grip: Grip, start_x: F64, before: Band }
 
-pub view Brush() {
+pub view Brush(on.tap: F64) {
   var drag: Drag? = none
+  var has_moved = false
 
   fn press(event: PointerEvent) {
     if event.button != 0 or @drag is not none { return }
     grip = brushing.span.grip(spot_at(event.x / event.width))
     @drag = Drag { pointer: event.id, grip, start_x: event.x, before: brushing.span }
+    @has_moved = false
   }
 
   fn move(event: PointerEvent) {
     held = copy (@drag else return)
     if held.pointer != event.id { return }
-    if not held.has_moved and (event.x - held.start_x).abs() < slack { return }
-    @drag = Drag { ..held, has_moved: true }
+    if not @has_moved and (event.x - held.start_x).abs() < slack { return }
+    @has_moved = true
     brushing.set(held.grip.dragged(spot_at(event.x / event.width)))
   }
 
   fn release(event: PointerEvent) {
     if @drag?.pointer != event.id { return }
 
-    // A band with no width would be invisible, and would hide every model.
-    if brushing.span.low == brushing.span.high { cancel() }
+    // A band with no width would hide every model.
+    if @has_moved and brushing.span.low == brushing.span.high { cancel() }
     @drag = none
   }
 
@@ -45,6 +47,7 @@ pub view Brush() {
     on.pointerdown={press(event)}
     on.pointermove={move(event)}
     on.pointerup={release(event)}
+    on.click={if not @has_moved { on.tap(event.y / event.height) }}
     on.pointercancel={cancel()}
     on.keydown.escape={cancel()}
   >

@@ -8,6 +8,7 @@ import ../rules/duty { duty_lost, monthly_duty }
 import ../rules/impact { Fall, fallen_assemblies, fallen_cars }
 import ../rules/parts { Model }
 import ../state/brushing
+import ../state/inspecting
 import ../state/outlook
 import ../state/picking
 import ../wording { euros, points, status_text }
@@ -47,18 +48,10 @@ pub view ImpactPanel() {
 }
 
 view Heading(is_abroad: Bool) {
-  live who = if picking.picked is [only] { only } else { "{picking.picked.size} suppliers" }
-
   <header>
     <div class="title">
       <h2>
-        if is_abroad {
-          {@who}
-        } else if picking.is_withdrawing {
-          "Without {@who}"
-        } else {
-          "If {@who} declared"
-        }
+        if is_abroad { {picking.who} } else { {picking.question} }
       </h2>
       <button class="ghost icon small" aria-label="Close the impact" on.click={picking.clear()}>
         <Icon name={icons.x}/>
@@ -113,7 +106,9 @@ view Car(model: Model, is_turned: Bool) {
   live falls = fallen_assemblies(model.components, @better, @worse)
 
   <li>
-    <span class="name">{model.name}</span>
+    <button class="plain name" aria-label="Open {model.name}" on.click={inspecting.open(model)}>
+      {model.name}
+    </button>
     <span class="shift">
       "{points(margin_of(model, outlook.under))} → {points(margin_of(model, picking.supposed))}"
     </span>

@@ -4,6 +4,7 @@ import ../rules/content { margin_of }
 import ../rules/parts { Model }
 import ../rules/ranking { verdict_for }
 import ../state/brushing
+import ../state/inspecting
 import ../state/outlook
 import ../state/picking
 import ../wording { points, signed }
@@ -13,7 +14,7 @@ pub view Margins() {
   <section class="panel margins" aria-label="Margins">
     <header>
       <h2>"Margin to the threshold"</h2>
-      <p>"Points to spare. Drag across the lanes to filter the other charts."</p>
+      <p>"Points to spare. Drag to filter the charts, or click a model for its parts."</p>
     </header>
     <div class="chart">
       <Axis/>
@@ -22,11 +23,17 @@ pub view Margins() {
         <ol>
           for model in outlook.lineup key model.name { <Lane model={model}/> }
         </ol>
-        <Brush/>
+        <Brush on.tap={open_lane(value)}/>
       </div>
       <BrushControls/>
     </div>
   </section>
+}
+
+// The brush lies over the lanes, so it hears their clicks, and says how far down each one was.
+fn open_lane(fraction: F64) {
+  lane = (fraction * F64(outlook.lineup.size)).floor().to_int_clamped(0, outlook.lineup.size - 1)
+  inspecting.open(outlook.lineup[lane])
 }
 
 view Axis() {
@@ -45,7 +52,7 @@ view Lane(model: Model) {
   live supposed = margin_of(model, picking.supposed)
 
   <li class="lane {verdict_for(@margin).name}" class.outside={not brushing.span.has(@margin)}>
-    <span class="name">{model.name}</span>
+    <button class="plain name" on.click={inspecting.open(model)}>{model.name}</button>
     <div class="track">
       <span
         class="stem"

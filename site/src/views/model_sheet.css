@@ -1,0 +1,46 @@
+.model { display: flex; flex-direction: column; gap: 1rem; width: min(76rem, 100vw); max-width: 100vw; padding: 1.2rem 1.6rem; }
+.model > * { margin: 0; }
+
+.top { display: flex; flex-wrap: wrap; align-items: center; gap: 0.3rem 0.8rem; }
+.top h2 { flex: none; margin: 0; font-size: 1.5rem; }
+.top button { margin-left: auto; }
+
+.verdict-badge {
+  padding: 0.1rem 0.6rem;
+  border-radius: 1rem;
+  background: color-mix(in srgb, var(--tone) 14%, transparent);
+  color: var(--tone-text);
+  font-weight: 600;
+}
+
+.facts { display: flex; flex-wrap: wrap; gap: 0.6rem 3rem; padding-bottom: 1rem; border-bottom: 1px solid var(--border); }
+.facts dt, .facts dd { margin: 0; color: var(--muted-foreground); font-size: 0.8rem; line-height: 1.3; }
+.facts dt + dd { color: var(--foreground); font-size: 1.45rem; font-weight: 650; }
+.facts dd.toned { color: var(--tone-text); }
+
+.halves { display: grid; flex: 1; grid-template-columns: minmax(0, 5fr) minmax(0, 6fr); gap: 1.2rem 2.5rem; }
+.half { display: flex; flex-direction: column; gap: 1.2rem; }
+section.half { gap: 0; }
+
+.model :global(h3) {
+  display: flex;
+  flex-wrap: wrap;
+  align-items: baseline;
+  justify-content: space-between;
+  gap: 0 1rem;
+  margin: 0 0 0.4rem;
+  font-size: 0.95rem;
+}
+
+.model :global(h3 small), .what small { color: var(--muted-foreground); font-size: 0.75rem; font-weight: 400; }
+
+ul { margin: 0; padding: 0; list-style: none; font-size: 0.85rem; }
+li { display: grid; grid-template-columns: 1fr 18% 3.4rem; align-items: center; gap: 0.5rem; min-height: 1.5rem; margin: 0; }
+.what small { margin-left: 0.5rem; }
+.swatch { display: block; height: 10px; border-radius: 0 3px 3px 0; }
+.weight { text-align: right; }
+
+@media (max-width: 60rem) {
+  .model { padding-inline: 1rem; }
+  .halves { grid-template-columns: minmax(0, 1fr); }
+}

@@ -1,0 +1,73 @@
+import test_tabs { BrowserTab, css, open_tab }
+import ./reading { rows, style }
+
+with test_tabs
+
+fn facts(tab: BrowserTab) -> List<Text> { tab.texts(css(".facts dd")) }
+
+test "a model's sheet has its content and duty, whatever the charts are filtered by" {
+  tab = open_tab("/")
+  tab.click(css(".label", text: "China"))
+  tab.click("Avocet Hybrid")
+  expect facts(tab) == [
+    "+0.66",
+    "points from 75%",
+    "75.66%",
+    "€18,907 of €24,986",
+    "€2,748,900",
+    "1,100 cars at €2,499",
+  ]
+  expect tab.is_visible("Duty avoided a month")
+  tab.click("Close")
+  tab.click("Plover")
+  expect facts(tab)[0] == "−2.74" and tab.is_visible("Duty owed a month")
+}
+
+test "the parts that count as foreign are listed by weight, and the rest are added up" {
+  tab = open_tab("/")
+  tab.click("Avocet Hybrid")
+  expect tab.texts(css(".weight")) == ["3.10%", "2.81%", "2.80%", "2.60%", "2.53%", "10.49%"]
+  expect tab.has_text(css(".foreign-parts li:first-child"), "Morava Harness · Undeclared")
+  expect tab.is_visible("6 smaller parts")
+}
+
+test "the tree gives each assembly's share and each part's origin" {
+  tab = open_tab("/")
+  tab.resize(1440, 1200)
+  tab.click("Avocet Hybrid")
+  assemblies =
+    rows(tab, [".tree strong", ".tree .verdict", ".tree .share", ".tree .assembly .cost"])
+  expect assemblies[..3] == [
+    "Body Qualifies 100.00% €3,921",
+    "Chassis Fails 57.14% €3,542",
+    "Suspension Qualifies 60.36% €1,197",
+  ]
+  expect style(tab, ".tree [aria-level='1'][aria-posinset='2'] .fill") == "width: 57.14%;"
+  tab.click(css(".tree strong", text: "Suspension"))
+  expect rows(tab, [".part .how", ".part .cost"])[..3]
+    == ["Declared €723", "Rolled up €474", "Imported €699"]
+}
+
+test "a sheet that's opened from a supplier's impact marks what would fail" {
+  tab = open_tab("/")
+  tab.resize(1440, 1200)
+  tab.click("Vistula Cells")
+  tab.click("Open Avocet Hybrid")
+  expect facts(tab)[0] == "+0.66" and facts(tab)[6] == "−7.11"
+  expect tab.texts(css(".turn")) == ["Would fail at 39.07%"]
+}
+
+test "a click on a lane opens its model, and a drag doesn't" {
+  tab = open_tab("/")
+  lane_height = tab.bounding_box(css(".brush")).height / 17.0
+  tab.point_at(css(".brush"), 20.0, 2.5 * lane_height)
+  tab.pointer_down()
+  tab.point_at(css(".brush"), 80.0, 2.5 * lane_height)
+  tab.pointer_up()
+  expect tab.count(css("dialog")) == 0
+  tab.pointer_down()
+  tab.pointer_up()
+  expect tab.texts(css("dialog h2")) == ["Merlin"]
+  tab.press("escape")
+  expect tab.count(css("dialog")) == 0
+}
