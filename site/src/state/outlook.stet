@@ -6,12 +6,33 @@ import ../rules/ranking { ranked }
 import ../rules/scenario { WhatIf, conditions_in }
 
 pub var month_index = months.size - 1
+pub var is_playing = false
 pub var what_if = WhatIf {}
 
+pub live history = months.map(it => conditions_in(it, filings, @what_if))
 pub live month = months[@month_index]
-pub live under = conditions_in(@month, filings, @what_if)
+pub live under = @history[@month_index]
 pub live lineup = ranked(models, @under)
 
 pub fn show_month(index: Int) {
+  @is_playing = false
   if 0 <= index < months.size { @month_index = index }
+}
+
+pub fn toggle_play() {
+  if not @is_playing and @month_index == months.size - 1 { @month_index = 0 }
+  @is_playing = not @is_playing
+}
+
+task play {
+  run while @is_playing
+
+  loop {
+    await sleep(600ms)
+    @month_index += 1
+    if @month_index == months.size - 1 {
+      @is_playing = false
+      return
+    }
+  }
 }

@@ -1,10 +1,10 @@
 // The top of the page, with the fleet's figures for the month. No filter changes these.
-import ../data/rates { months }
 import ../rules/content { margin_of }
 import ../rules/duty { duty_owed }
 import ../rules/ranking { edge_points, verdict_for }
 import ../state/outlook
-import ../wording { month_name, short_euros }
+import ../wording { short_euros }
+import ./timeline { DutyTimeline }
 
 pub view Masthead() {
   <header class="masthead">
@@ -14,17 +14,7 @@ pub view Masthead() {
       <p>"A car is free of duty when {outlook.under.threshold}% of its value is regional."</p>
     </div>
     <Figures/>
-    <label>
-      {month_name(outlook.month.date)}
-      <input
-        type="range"
-        aria-label="Month"
-        min="0"
-        max={months.size - 1}
-        value={outlook.month_index}
-        on.input={outlook.show_month(value)}
-      />
-    </label>
+    <DutyTimeline/>
   </header>
 }
 

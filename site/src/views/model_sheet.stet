@@ -13,6 +13,7 @@ import ../state/outlook
 import ../state/picking
 import ../wording { euros, month_name, percent, points }
 import ./parts_tree { PartsTree }
+import ./timeline { MarginTimeline }
 
 pub view ModelSheet(model: Model) {
   live verdict = verdict_for(margin_of(model, outlook.under))
@@ -29,6 +30,7 @@ pub view ModelSheet(model: Model) {
     <Facts model={model}/>
     <div class="halves">
       <div class="half">
+        <MarginTimeline model={model}/>
         <ForeignParts model={model}/>
       </div>
       <section class="half">
