@@ -32,14 +32,15 @@ body { font-variant-numeric: tabular-nums; }
   background: repeating-linear-gradient(135deg, #58bba9 0 2px, light-dark(#cdece5, #1d4a43) 2px 4px);
 }
 
-main { max-width: 110rem; margin-inline: auto; padding: 0.4rem var(--page-gutter) 2rem; }
+main { max-width: 110rem; margin-inline: auto; padding: 0.4rem var(--page-gutter) 4.5rem; }
 
 .board {
   display: grid;
   grid-template-columns: minmax(0, 1.2fr) minmax(0, 1.05fr) minmax(0, 1fr);
   grid-template-areas:
     "margins suppliers countries"
-    "margins suppliers components";
+    "margins suppliers components"
+    "currencies currencies .";
   gap: 0.8rem;
   margin-top: 0.4rem;
 }
@@ -48,9 +49,11 @@ main { max-width: 110rem; margin-inline: auto; padding: 0.4rem var(--page-gutter
 .board:has(.impact) {
   grid-template-areas:
     "margins suppliers impact"
-    "countries components .";
+    "countries components ."
+    "currencies currencies .";
 }
 
+.currencies { grid-area: currencies; }
 .impact { grid-area: impact; }
 .margins { grid-area: margins; }
 .by-supplier { grid-area: suppliers; }

@@ -1,6 +1,7 @@
 import widgets/tooltips { Tooltips }
 import ./state/inspecting
 import ./state/picking
+import ./views/currencies { Currencies }
 import ./views/impact_panel { ImpactPanel }
 import ./views/margins { Margins }
 import ./views/masthead { Masthead }
@@ -19,6 +20,7 @@ view Page() {
         if not picking.picked.is_empty() { <ImpactPanel/> }
         <Spending facet={:country} title="Countries"/>
         <Spending facet={:component} title="Components"/>
+        <Currencies/>
       </div>
     </main>
     if inspecting.opened is some(model) { <ModelSheet key={model.name} model={model}/> }

@@ -1,6 +1,9 @@
 // How the page writes its figures.
 import time { YearMonth }
+import ./rules/agreement { car_threshold }
 import ./rules/declarations { Status }
+import ./rules/money { Currency }
+import ./rules/scenario { WhatIf }
 
 const month_names: List<Text> = [
   "January", "February", "March", "April", "May", "June", "July", "August", "September", "October",
@@ -32,6 +35,20 @@ pub fn signed(number: Int) -> Text {
   if number == 0 { "0" } else { "{sign(number)}{number.abs()}" }
 }
 
+// A change that rounds to nothing has no sign.
+pub fn change(amount: F64, places: Int = 2) -> Text {
+  size = amount.abs().to_fixed(places)
+  if size == 0.0.to_fixed(places) { size } else if amount < 0.0 { "−{size}" } else { "+{size}" }
+}
+
+// Lists what differs from the records, and is empty if nothing does.
+pub fn what_if_text(what_if: WhatIf) -> Text {
+  moved = Currency.all.filter(currency => what_if.shifts[Int(currency)] != 0)
+  var changes = moved.map(currency => "{currency.code} {signed(what_if.shifts[Int(currency)])}%")
+  if what_if.threshold != car_threshold { changes.push("threshold {what_if.threshold}%") }
+  changes.join(", ")
+}
+
 fn sign(number: Int) -> Str {
   if number < 0 { "−" } else { "+" }
 }
@@ -46,6 +63,7 @@ pub fn short_euros(amount: Int) -> Text {
   "€{tenths / 10}.{tenths % 10}m"
 }
 
+expect [-0.004, -0.006, 1.5].map(amount => change(amount)) == ["0.00", "−0.01", "+1.50"]
 expect [-1, 0, 1205].map(points) == ["−0.01", "+0.00", "+12.05"]
 
 expect [999, 1500, 999_499, 999_500, 15_250_000].map(short_euros)

@@ -2,13 +2,16 @@
 import ../data/fleet { models }
 import ../data/rates { months }
 import ../data/suppliers { filings }
+import ../rules/agreement { Percent }
+import ../rules/money { Currency }
 import ../rules/ranking { ranked }
-import ../rules/scenario { WhatIf, conditions_in }
+import ../rules/scenario { Shift, WhatIf, conditions_in }
 
 pub var month_index = months.size - 1
 pub var is_playing = false
 pub var what_if = WhatIf {}
 
+pub live is_supposing = @what_if != WhatIf {}
 pub live history = months.map(it => conditions_in(it, filings, @what_if))
 pub live month = months[@month_index]
 pub live under = @history[@month_index]
@@ -18,6 +21,14 @@ pub fn show_month(index: Int) {
   @is_playing = false
   if 0 <= index < months.size { @month_index = index }
 }
+
+pub fn shift_of(currency: Currency) -> Shift { @what_if.shifts[Int(currency)] }
+
+pub fn set_shift(currency: Currency, shift: Shift) { @what_if.shifts[Int(currency)] = shift }
+
+pub fn set_threshold(threshold: Percent) { @what_if.threshold = threshold }
+
+pub fn reset_what_if() { @what_if = WhatIf {} }
 
 pub fn toggle_play() {
   if not @is_playing and @month_index == months.size - 1 { @month_index = 0 }

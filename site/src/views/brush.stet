@@ -43,6 +43,7 @@ pub view Brush(on.tap: F64) {
 
   <div
     class="brush"
+    role="presentation"
     tabindex="-1"
     on.pointerdown={press(event)}
     on.pointermove={move(event)}

@@ -25,3 +25,23 @@ h1 { margin: 0.1rem 0 0.2rem; font-size: 1.6rem; letter-spacing: -0.02em; }
 .figures div { padding-left: 0.8rem; border-left: 2px solid var(--tone, #6fd3c1); }
 .figures dt, .figures dd { margin: 0; color: #b2c7c5; font-size: 0.8rem; line-height: 1.3; }
 .figures dt + dd { color: #f1f6f4; font-size: 1.6rem; font-weight: 650; letter-spacing: -0.02em; }
+
+/* It floats, so that appearing doesn't move the slider that's being dragged. */
+.what-if {
+  position: fixed;
+  inset: auto 0.75rem 0.75rem;
+  z-index: 5;
+  display: flex;
+  align-items: center;
+  gap: 1rem;
+  width: fit-content;
+  margin-inline: auto;
+  padding: 0.5rem 0.5rem 0.5rem 1rem;
+  border-radius: 12px;
+  background: #2c4aad;
+  color: white;
+  box-shadow: 0 4px 18px #0005;
+}
+
+.what-if p { margin: 0; }
+.what-if button { flex: none; }

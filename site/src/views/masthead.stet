@@ -3,7 +3,7 @@ import ../rules/content { margin_of }
 import ../rules/duty { duty_owed }
 import ../rules/ranking { edge_points, verdict_for }
 import ../state/outlook
-import ../wording { short_euros }
+import ../wording { short_euros, what_if_text }
 import ./timeline { DutyTimeline }
 
 pub view Masthead() {
@@ -16,6 +16,12 @@ pub view Masthead() {
     <Figures/>
     <DutyTimeline/>
   </header>
+  if outlook.is_supposing {
+    <aside class="what-if" aria-label="What-if">
+      <p><strong>"Every figure supposes "</strong>{what_if_text(outlook.what_if)}</p>
+      <button class="small" on.click={outlook.reset_what_if()}>"Back to the records"</button>
+    </aside>
+  }
 }
 
 view Figures() {

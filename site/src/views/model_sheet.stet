@@ -11,7 +11,8 @@ import ../rules/ranking { verdict_for }
 import ../state/inspecting
 import ../state/outlook
 import ../state/picking
-import ../wording { euros, month_name, percent, points }
+import ../wording { euros, month_name, percent, points, what_if_text }
+import ./currencies { ModelCurrencies }
 import ./parts_tree { PartsTree }
 import ./timeline { MarginTimeline }
 
@@ -22,7 +23,10 @@ pub view ModelSheet(model: Model) {
     <header class="top {@verdict.name}">
       <h2>{model.name}</h2>
       <span class="verdict-badge">{@verdict.label}</span>
-      <span class="muted">{month_name(outlook.month.date)}</span>
+      <span class="muted">
+        {month_name(outlook.month.date)}
+        if outlook.is_supposing { ", supposing {what_if_text(outlook.what_if)}" }
+      </span>
       <button class="ghost icon" aria-label="Close" on.click={inspecting.close()}>
         <Icon name={icons.x}/>
       </button>
@@ -32,6 +36,7 @@ pub view ModelSheet(model: Model) {
       <div class="half">
         <MarginTimeline model={model}/>
         <ForeignParts model={model}/>
+        <ModelCurrencies model={model}/>
       </div>
       <section class="half">
         <h3>

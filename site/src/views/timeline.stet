@@ -67,6 +67,7 @@ view Months(label: Str, readings: List<Reading>) {
     for at, reading in readings key at {
       <div
         class="month {reading.tone.name}"
+        role="presentation"
         class.current={at == outlook.month_index}
         data-tip="{short_month(months[at].date)}: {reading.text}"
         on.click={outlook.show_month(at)}

@@ -1,0 +1,34 @@
+header { display: flex; flex-wrap: wrap; align-items: start; justify-content: space-between; gap: 0.4rem 1rem; }
+.threshold { display: flex; align-items: center; gap: 0.5rem; font-size: 0.85rem; font-weight: 400; }
+input { --primary: var(--brush); --ring: var(--brush); width: 7.5rem; min-height: 0; height: 1.3rem; margin: 0; }
+
+.rates { margin-inline: -0.5rem; border: 0; font-size: 0.85rem; }
+.rates :global(tr) { --row-background: var(--card); height: auto; }
+.rates :global(th) { background: var(--card); }
+
+@media (min-width: 48rem) {
+  .rates :global(table) { table-layout: fixed; }
+  .rates :global(th:first-child) { width: 7rem; }
+  .rates :global(td), .rates :global(th) { height: 2rem; padding: 0 0.5rem; }
+  .rates :global(td:nth-child(4)), .rates :global(th:nth-child(4)) { padding-left: 1.5rem; }
+}
+
+.trend, .effect, .shift { display: flex; align-items: center; gap: 0.4rem; }
+.rise, .points, .shift span { flex: none; width: 3rem; text-align: right; }
+.shift input { flex: 1; }
+.moved span { color: var(--brush); font-weight: 700; }
+
+svg { width: 7rem; height: 1.85rem; overflow: visible; }
+line { stroke: var(--border); }
+polyline { fill: none; stroke: var(--muted-foreground); stroke-width: 1.3; stroke-linejoin: round; }
+circle { fill: var(--brush); }
+
+.scale { position: relative; flex: 1; min-width: 4rem; height: 1.2rem; background: linear-gradient(var(--input) 0 0) 50% / 1px 100% no-repeat; }
+.scale span { position: absolute; inset-block: 20%; background: var(--tone); }
+.failing .scale span { right: 50%; border-radius: 3px 0 0 3px; }
+.clear .scale span { left: 50%; border-radius: 0 3px 3px 0; }
+
+ul { margin: 0; padding: 0; list-style: none; font-size: 0.85rem; }
+li { display: grid; grid-template-columns: 4rem 1fr 8rem; align-items: center; gap: 0.5rem; min-height: 1.5rem; margin: 0; }
+li .tipping { text-align: right; }
+.note { margin: 0.3rem 0 0; color: var(--muted-foreground); font-size: 0.75rem; }

@@ -1,0 +1,64 @@
+import test_tabs { BrowserTab, css, open_tab }
+import ./reading { headline_figures, margins, rows, style }
+
+with test_tabs
+
+fn listed(tab: BrowserTab) -> List<Text> {
+  rows(tab, [".rates td strong", ".rates .rise", ".rates .points", ".rates .tipping"])
+}
+
+test "each currency has its move, its effect on the brushed models and the first that it would sink" {
+  tab = open_tab("/")
+  expect listed(tab)[..2]
+    == ["PLN −9.5% −0.39 Heron Van at −2%", "CZK −0.9% +0.01 Heron Van at +13%"]
+  expect listed(tab)[3..5]
+    == ["GBP +1.4% 0.00 Merlin Electric at −2%", "CNY +11.5% +0.01 Merlin Electric at +5%"]
+  expect listed(tab)[6..]
+    == ["KRW +5.7% −0.13 Plover Hybrid at +3%", "USD +3.1% −0.06 Heron Van at +2%"]
+  expect style(tab, ".rates tbody tr:nth-child(6) .failing .scale span") == "width: 50%;"
+}
+
+test "a currency's line runs from its first rate to its last, with the dot on the month" {
+  tab = open_tab("/")
+  line = tab.attribute(css(".rates tbody tr:first-child polyline"), "points") else ""
+  expect line.ends_with(" 92,9.5") and line.words().list().size == 24
+  expect tab.attribute(css(".rates tbody tr:first-child circle"), "cy") == "9.5"
+}
+
+test "the move that's said to sink a model does sink it, and can be undone" {
+  tab = open_tab("/")
+  expect listed(tab)[5].ends_with("Heron Van at +1%")
+  tab.type("Move the Yen", "1")
+  expect margins(tab).has("Heron Van −0.05")
+  expect headline_figures(tab)[..3] == ["10 of 17", "5", "€20.2m"]
+  expect tab.has_text(css(".what-if"), "JPY +1%")
+  tab.click("Back to the records")
+  expect margins(tab).has("Heron Van +0.04") and tab.value("Move the Yen") == "0"
+  expect tab.count(css(".what-if")) == 0
+}
+
+test "another threshold moves every margin" {
+  tab = open_tab("/")
+  tab.type("Threshold", "70")
+  expect margins(tab).has("Heron Van +5.04")
+  expect headline_figures(tab)[..3] == ["12 of 17", "0", "€11.0m"]
+  expect tab.has_text(css(".what-if"), "threshold 70%")
+}
+
+test "with nothing brushed, no currency has an effect" {
+  tab = open_tab("/")
+  tab.type("Least margin", "2")
+  expect listed(tab)[0] == "PLN −9.5% 0.00 None within ±20%"
+}
+
+test "a model's sheet shows the currencies that tipped it, and what would tip it back" {
+  tab = open_tab("/")
+  tab.click("Avocet Electric")
+  found = rows(tab, [
+    ".model-currencies .label",
+    ".model-currencies .points",
+    ".model-currencies .tipping",
+  ])
+  expect found[1] == "Krona −13.74 Qualifies at +4%"
+  expect found[3..5] == ["Won −13.60 Qualifies at −6%", "Yen −0.26 –"]
+}
