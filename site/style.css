@@ -40,7 +40,7 @@ main { max-width: 110rem; margin-inline: auto; padding: 0.4rem var(--page-gutter
   grid-template-areas:
     "margins suppliers countries"
     "margins suppliers components"
-    "currencies currencies .";
+    "currencies currencies watchlist";
   gap: 0.8rem;
   margin-top: 0.4rem;
 }
@@ -49,11 +49,12 @@ main { max-width: 110rem; margin-inline: auto; padding: 0.4rem var(--page-gutter
 .board:has(.impact) {
   grid-template-areas:
     "margins suppliers impact"
-    "countries components ."
-    "currencies currencies .";
+    "countries components watchlist"
+    "currencies currencies watchlist";
 }
 
 .currencies { grid-area: currencies; }
+.watchlist { grid-area: watchlist; }
 .impact { grid-area: impact; }
 .margins { grid-area: margins; }
 .by-supplier { grid-area: suppliers; }

@@ -8,6 +8,7 @@ import ./views/masthead { Masthead }
 import ./views/model_sheet { ModelSheet }
 import ./views/spending { Key, Spending }
 import ./views/supplier_chart { SupplierChart }
+import ./views/watchlist { Watchlist }
 
 view Page() {
   <div class="app">
@@ -21,6 +22,7 @@ view Page() {
         <Spending facet={:country} title="Countries"/>
         <Spending facet={:component} title="Components"/>
         <Currencies/>
+        <Watchlist/>
       </div>
     </main>
     if inspecting.opened is some(model) { <ModelSheet key={model.name} model={model}/> }

@@ -59,20 +59,3 @@ pub fn duty_lost(models: [Model], before: Conditions, after: Conditions) -> Euro
 pub fn duty_at_stake(models: [Model], under: Conditions, suppliers: [Text]) -> Euros {
   duty_lost(models, under, under.without(suppliers))
 }
-
-// The duty on the cars that qualify now, but would fail in at least one of these cases.
-pub fn duty_exposed(models: [Model], under: Conditions, cases: [Conditions]) -> Euros {
-  claim result == models.sum(model => {
-    is_exposed = any case in cases { not is_duty_free(model, case) }
-    if is_duty_free(model, under) and is_exposed { duty_on(model, under) } else { 0 }
-  })
-
-  var exposed = 0
-  for model in models {
-    if qualifies(model, under) and cases.any(case => not qualifies(model, case)) {
-      exposed += monthly_duty(model, under)
-    }
-  }
-
-  exposed
-}

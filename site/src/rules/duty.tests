@@ -8,10 +8,6 @@ fn fleet() -> List<Model> {
 
 fn everyone() -> Conditions { declared_by(["Ash", "Birch", "Cedar"]) }
 
-fn each_without(suppliers: [Text]) -> List<Conditions> {
-  suppliers.map(name => everyone().without([name]))
-}
-
 test "only the cars that fail owe duty, on their whole value" {
   expect duty_owed(fleet(), everyone()) == 500
   expect duty_owed(fleet(), declared_by([])) == 13_500
@@ -29,11 +25,12 @@ test "a car that already fails has nothing at stake" {
 test "a car that either of two suppliers would sink is counted once" {
   expect duty_at_stake(fleet(), everyone(), ["Birch"]) == 13_000
   expect duty_at_stake(fleet(), everyone(), ["Ash", "Birch", "Ash"]) == 13_000
-  expect duty_exposed(fleet(), everyone(), each_without(["Ash", "Birch", "Cedar"])) == 13_000
+  expect duty_at_stake(fleet(), everyone(), ["Ash", "Birch", "Cedar"]) == 13_000
 }
 
 test "two suppliers can sink a car that neither would alone" {
   pair = [car("Pair", [part("Ash", 200), part("Birch", 200), part("Cedar", 600)])]
-  expect duty_exposed(pair, everyone(), each_without(["Ash", "Birch"])) == 0
+  expect duty_at_stake(pair, everyone(), ["Ash"]) == 0
+  expect duty_at_stake(pair, everyone(), ["Birch"]) == 0
   expect duty_at_stake(pair, everyone(), ["Ash", "Birch"]) == 1000
 }

@@ -1,4 +1,4 @@
-.impact { border-color: var(--brush); box-shadow: 0 0 0 1px var(--brush); }
+.impact { scroll-margin: 0.5rem; border-color: var(--brush); box-shadow: 0 0 0 1px var(--brush); }
 .title { display: flex; align-items: center; justify-content: space-between; min-height: 1.5rem; }
 .title button { margin: -0.4rem; }
 

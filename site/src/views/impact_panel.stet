@@ -28,6 +28,7 @@ pub view ImpactPanel() {
   live is_abroad = picking.picked.all(name => not supplier_named(name).country.is_in_region)
 
   <section
+    id="impact"
     class="panel impact"
     aria-label="Impact"
     class.failing={picking.is_withdrawing}

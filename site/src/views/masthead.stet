@@ -1,10 +1,11 @@
 // The top of the page, with the fleet's figures for the month. No filter changes these.
 import ../rules/content { margin_of }
-import ../rules/duty { duty_owed }
+import ../rules/duty { duty_at_stake, duty_owed }
 import ../rules/ranking { edge_points, verdict_for }
 import ../state/outlook
 import ../wording { short_euros, what_if_text }
 import ./timeline { DutyTimeline }
+import ./watchlist
 
 pub view Masthead() {
   <header class="masthead">
@@ -42,6 +43,11 @@ view Figures() {
       <dt>"Duty owed"</dt>
       <dd>{short_euros(duty_owed(outlook.lineup, outlook.under))}</dd>
       <dd>"this month"</dd>
+    </div>
+    <div class="failing">
+      <dt>"Duty at stake"</dt>
+      <dd>{short_euros(duty_at_stake(outlook.lineup, outlook.under, watchlist.ending_soon))}</dd>
+      <dd>"{watchlist.ending_soon.size.with_noun("declaration ends", "declarations end")} soon"</dd>
     </div>
   </dl>
 }

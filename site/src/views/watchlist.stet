@@ -1,0 +1,57 @@
+// The declarations that need chasing: those that are about to end, and those that are missing.
+import ../data/suppliers { Supplier, filings }
+import ../rules/declarations { status_of }
+import ../rules/duty { duty_at_stake, duty_lost }
+import ../state/outlook
+import ../state/picking
+import ../wording { short_euros, status_text }
+
+// A declaration ends soon if it won't be valid this many months from now.
+const months_ahead = 3
+
+live regional = Supplier.all.filter(it => it.country.is_in_region).map(it => Text(it.label))
+live undeclared = @regional.filter(name => not outlook.under.declared.has(name))
+
+pub live ending_soon = @regional.filter(name => {
+  status_of(filings, name, outlook.month.date) is :valid(until)
+    and outlook.month.date.months_until(until) < months_ahead
+})
+
+pub view Watchlist() {
+  <section class="panel watchlist" aria-label="Declarations to chase">
+    <header>
+      <h2>"Declarations to chase"</h2>
+      <p>"Duty a month, across the whole fleet. A total counts each car once."</p>
+    </header>
+    <Group title="Ending within {months_ahead} months" names={@ending_soon} is_ending={true}/>
+    <Group title="Lapsed or never filed" names={@undeclared} is_ending={false}/>
+  </section>
+}
+
+view Group(title: Str, names: List<Text>, is_ending: Bool) {
+  fn worth(suppliers: [Text]) -> Text {
+    if is_ending {
+      return "{short_euros(duty_at_stake(outlook.lineup, outlook.under, suppliers))} at stake"
+    }
+
+    "{short_euros(duty_lost(outlook.lineup, outlook.under.including(suppliers), outlook.under))} to save"
+  }
+
+  <div class="group" class.ending={is_ending}>
+    <button class="plain entry all" disabled={names.is_empty()} on.click={picking.pick_all(names)}>
+      <span class="label">{title}</span>
+      <span class="worth">
+        if names.is_empty() { "None" } else { {worth(names)} }
+      </span>
+    </button>
+    for name in names {
+      <button class="plain entry" on.click={picking.pick_all([name])}>
+        <span>
+          <span class="label">{name}</span>
+          <small>{status_text(status_of(filings, name, outlook.month.date))}</small>
+        </span>
+        <span class="worth">{worth([name])}</span>
+      </button>
+    }
+  </div>
+}
