@@ -15,7 +15,7 @@
   --brush-soft: color-mix(in srgb, var(--brush) 13%, var(--card));
 }
 
-html, body { background: light-dark(#f3f2ee, #111413); }
+html, body { background: light-dark(#f3f2ee, #110f0d); }
 body { font-variant-numeric: tabular-nums; }
 
 /* These are named for the verdicts, and color whatever is drawn inside them. */
@@ -36,7 +36,7 @@ main { max-width: 110rem; margin-inline: auto; padding: 0.4rem var(--page-gutter
 
 .board {
   display: grid;
-  grid-template-columns: minmax(0, 1.2fr) minmax(0, 1.05fr) minmax(0, 1fr);
+  grid-template-columns: minmax(0, 1.15fr) minmax(0, 1.12fr) minmax(0, 1fr);
   grid-template-areas:
     "margins suppliers countries"
     "margins suppliers components"
@@ -50,7 +50,7 @@ main { max-width: 110rem; margin-inline: auto; padding: 0.4rem var(--page-gutter
   grid-template-areas:
     "margins suppliers impact"
     "countries components watchlist"
-    "currencies currencies watchlist";
+    "currencies currencies currencies";
 }
 
 .currencies { grid-area: currencies; }
@@ -60,6 +60,30 @@ main { max-width: 110rem; margin-inline: auto; padding: 0.4rem var(--page-gutter
 .by-supplier { grid-area: suppliers; }
 .by-country { grid-area: countries; }
 .by-component { grid-area: components; }
+
+@media (max-width: 76rem) {
+  .board {
+    grid-template-columns: repeat(2, minmax(0, 1fr));
+    grid-template-areas:
+      "margins suppliers"
+      "countries components"
+      "currencies currencies"
+      "watchlist watchlist";
+  }
+
+  .board:has(.impact) {
+    grid-template-areas:
+      "margins suppliers"
+      "impact impact"
+      "countries components"
+      "currencies currencies"
+      "watchlist watchlist";
+  }
+}
+
+@media (max-width: 52rem) {
+  .board { display: flex; flex-direction: column; }
+}
 
 .panel {
   display: flex;

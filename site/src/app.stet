@@ -8,6 +8,7 @@ import ./views/masthead { Masthead }
 import ./views/model_sheet { ModelSheet }
 import ./views/spending { Key, Spending }
 import ./views/supplier_chart { SupplierChart }
+import ./views/terms { Terms }
 import ./views/watchlist { Watchlist }
 
 view Page() {
@@ -24,6 +25,7 @@ view Page() {
         <Currencies/>
         <Watchlist/>
       </div>
+      <Terms/>
     </main>
     if inspecting.opened is some(model) { <ModelSheet key={model.name} model={model}/> }
     <Tooltips/>

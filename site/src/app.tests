@@ -26,3 +26,18 @@ test "another month has its own rates and declarations" {
   expect tab.texts(css(".lane .name"))[..2] == ["Merlin", "Dunlin Electric"]
   expect tab.texts(css(".lane .margin"))[..4] == ["−3.35", "−2.17", "−0.93", "+0.26"]
 }
+
+test "the page fits a phone, a tablet and a laptop" {
+  tab = open_tab("/")
+  tab.resize(each(390, 900, 1280), 800)
+  tab.click("Vistula Cells")
+  expect not tab.overflows_horizontally(css("html"))
+  expect not tab.overflows_horizontally(css(".scroller"))
+  tab.click("Open Avocet Hybrid")
+  expect not tab.overflows_horizontally(css("dialog"))
+}
+
+test "no run of clicks and keys makes the page panic" {
+  set_time_limit(2m)
+  open_tab("/").run_random_steps(80)
+}

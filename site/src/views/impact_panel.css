@@ -50,3 +50,8 @@ li {
 
 /* A long list of picked suppliers scrolls, so that it leaves room for the cars. */
 header { max-height: 9rem; margin: -0.4rem; padding: 0.4rem; overflow-y: auto; }
+
+/* Here the panel has a row to itself, and no neighbor to give it a height. */
+@media (max-width: 76rem) {
+  .cars { flex: none; min-height: 0; max-height: 22rem; }
+}

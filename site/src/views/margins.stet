@@ -14,7 +14,7 @@ pub view Margins() {
   <section class="panel margins" aria-label="Margins">
     <header>
       <h2>"Margin to the threshold"</h2>
-      <p>"Points to spare. Drag to filter the charts, or click a model for its parts."</p>
+      <p>"Points to spare. Drag to filter the charts, or click a model."</p>
     </header>
     <div class="chart">
       <Axis/>

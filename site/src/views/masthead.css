@@ -1,10 +1,10 @@
 .masthead {
-  display: flex;
-  flex-wrap: wrap;
-  align-items: center;
+  display: grid;
+  grid-template-columns: auto auto minmax(14rem, 28rem);
   justify-content: space-between;
-  gap: 1rem 2.5rem;
-  padding: 1.1rem var(--page-gutter);
+  align-items: center;
+  gap: 1rem 1.5rem;
+  padding: 1rem calc(max(0rem, 50% - 55rem) + var(--page-gutter));
   background: #10282c;
   color: #f1f6f4;
   color-scheme: dark;
@@ -21,7 +21,7 @@ h1 { margin: 0.1rem 0 0.2rem; font-size: 1.6rem; letter-spacing: -0.02em; }
   text-transform: uppercase;
 }
 
-.figures { display: flex; flex-wrap: wrap; gap: 0.75rem 1.5rem; margin: 0; }
+.figures { display: grid; grid-template-columns: 7rem 7.6rem 7rem 10rem; gap: 0.75rem 0.6rem; margin: 0; }
 .figures div { padding-left: 0.8rem; border-left: 2px solid var(--tone, #6fd3c1); }
 .figures dt, .figures dd { margin: 0; color: #b2c7c5; font-size: 0.8rem; line-height: 1.3; }
 .figures dt + dd { color: #f1f6f4; font-size: 1.6rem; font-weight: 650; letter-spacing: -0.02em; }
@@ -45,3 +45,13 @@ h1 { margin: 0.1rem 0 0.2rem; font-size: 1.6rem; letter-spacing: -0.02em; }
 
 .what-if p { margin: 0; }
 .what-if button { flex: none; }
+
+@media (max-width: 76rem) {
+  .masthead { grid-template-columns: auto minmax(0, 1fr); }
+  .titles { grid-column: 1 / -1; }
+}
+
+@media (max-width: 52rem) {
+  .masthead { grid-template-columns: minmax(0, 1fr); }
+  .figures { grid-template-columns: 1fr 1fr; }
+}

@@ -44,3 +44,7 @@ li { display: grid; grid-template-columns: 1fr 18% 3.4rem; align-items: center; 
   .model { padding-inline: 1rem; }
   .halves { grid-template-columns: minmax(0, 1fr); }
 }
+
+@media (max-width: 36rem) {
+  .what small { display: block; margin: 0 0 0.25rem; }
+}

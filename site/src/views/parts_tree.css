@@ -14,3 +14,9 @@
 .fill { display: block; height: 100%; border-radius: inherit; background: var(--tone); }
 .mark { position: absolute; inset-block: -3px; width: 1.5px; background: var(--foreground); }
 .share { width: 3.4rem; color: var(--tone-text); text-align: right; }
+
+/* A phone has room for an assembly's share or its meter, but not for both. */
+@media (max-width: 36rem) {
+  .branch { grid-template-columns: minmax(0, 1fr) auto 3.2rem; }
+  .meter { display: none; }
+}

@@ -1,4 +1,5 @@
-.title { display: flex; align-items: center; justify-content: space-between; gap: 1rem; height: 1.5rem; }
+.title { display: flex; align-items: center; justify-content: space-between; gap: 1rem; height: 1.35rem; }
+.title > :global(:last-child) { translate: 0 -4px; }
 .title :global(input) { width: 10rem; min-height: 0; height: 1.6rem; font-size: 0.85rem; }
 
 /* The table takes the height that its neighbors leave it, and scrolls. */
@@ -32,4 +33,11 @@
   padding: 0.6rem 0.5rem 0;
   border-top: 1px solid var(--border);
   font-size: 0.85rem;
+}
+
+/* A phone has room for the bar or its figure, but not for both. */
+@media (max-width: 28rem) {
+  .spend { grid-template-columns: 1fr; min-width: 0; }
+  .total { display: none; }
+  .scroller :global(td), .scroller :global(th) { padding-inline: 0.3rem; }
 }

@@ -48,7 +48,7 @@ pub view SupplierChart() {
         <h2>"Suppliers"</h2>
         <data_table.Search table={@table} label="Find a supplier"/>
       </div>
-      <p>"Click one to see what fails without its declaration, or tick several."</p>
+      <p>"Click one to take its declaration away, or tick several."</p>
     </header>
     if @rows.is_empty() {
       <NothingToShow/>
@@ -78,7 +78,7 @@ pub view SupplierChart() {
 // The column can't be added up, since several suppliers can sink the same car.
 view Together(names: List<Text>) {
   <p class="together">
-    <span>"Without all of these, each car counted once"</span>
+    <span>"All at once, each brushed car counted once"</span>
     <strong>{short_euros(duty_at_stake(brushing.brushed, outlook.under, names))}</strong>
   </p>
 }

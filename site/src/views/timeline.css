@@ -1,4 +1,4 @@
-.duty-timeline { --height: 2.3rem; flex: 1 1 19rem; max-width: 28rem; }
+.duty-timeline { --height: 2.3rem; }
 .margin-timeline { --height: 6.5rem; }
 
 .caption { display: flex; align-items: center; gap: 0.2rem; height: 1.4rem; margin-left: -0.4rem; }

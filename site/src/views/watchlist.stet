@@ -21,7 +21,9 @@ pub view Watchlist() {
   <section class="panel watchlist" aria-label="Declarations to chase">
     <header>
       <h2>"Declarations to chase"</h2>
-      <p>"Duty a month, across the whole fleet. A total counts each car once."</p>
+      <p>
+        "Duty a month on the whole fleet. A heading is for all of its suppliers at once, with each car counted once."
+      </p>
     </header>
     <Group title="Ending within {months_ahead} months" names={@ending_soon} is_ending={true}/>
     <Group title="Lapsed or never filed" names={@undeclared} is_ending={false}/>
