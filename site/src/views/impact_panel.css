@@ -3,6 +3,7 @@
 .title button { margin: -0.4rem; }
 
 .total {
+  margin: 0;
   padding: 0.6rem 0.8rem;
   border-radius: var(--radius);
   background: color-mix(in srgb, var(--tone) 9%, transparent);
@@ -26,6 +27,7 @@ li {
   font-size: 0.85rem;
 }
 
+.import { grid-template-columns: 6.6rem 1fr 4rem; align-items: center; }
 .name { font-weight: 600; }
 .shift, .duty { color: var(--muted-foreground); text-align: right; }
 .turned .duty { color: var(--tone-text); font-weight: 600; }

@@ -2,16 +2,20 @@
 import icons { Icon }
 import ../data/suppliers { filings, supplier_named }
 import ../rules/agreement { assembly_threshold }
+import ../rules/breakdown { bars }
 import ../rules/content { margin_of, qualifies }
 import ../rules/declarations { status_of }
 import ../rules/duty { duty_lost, monthly_duty }
 import ../rules/impact { Fall, fallen_assemblies, fallen_cars }
+import ../rules/ledger { lines_of }
+import ../rules/money { to_euros }
 import ../rules/parts { Model }
 import ../state/brushing
 import ../state/inspecting
 import ../state/outlook
 import ../state/picking
-import ../wording { euros, points, status_text }
+import ../wording { euros, points, short_euros, status_text }
+import ./spending { Stack }
 
 // Winning a declaration is losing one in reverse, so both are worked out as a fall.
 live better = if picking.is_withdrawing { outlook.under } else { picking.supposed }
@@ -36,9 +40,7 @@ pub view ImpactPanel() {
   >
     <Heading is_abroad={@is_abroad}/>
     if @is_abroad {
-      <p class="nothing">
-        "Parts made outside the region count as foreign already, and no declaration can change that. Nothing is at stake."
-      </p>
+      <Imports/>
     } else {
       <Total/>
       <div class="cars" tabindex="0" role="group" aria-label="Cars and assemblies">
@@ -70,6 +72,27 @@ view Heading(is_abroad: Bool) {
       </p>
     }
   </header>
+}
+
+// A supplier abroad has no declaration to lose, but its parts still weigh on the cars.
+view Imports() {
+  live lines = outlook.lineup.flat_map(model => lines_of(model, outlook.under))
+  live supplied = bars(@lines.filter(line => picking.picked.has(line.part.supplier)), :component)
+  live longest = @supplied.map(bar => bar.total()).max() else 1
+
+  <p class="total">
+    "Nothing is at stake. No declaration can make a part regional if it's made outside the region."
+  </p>
+  <h3>"Where these parts go, in a month of the whole fleet"</h3>
+  <ul>
+    for bar in @supplied {
+      <li class="import">
+        <span class="name">{bar.label}</span>
+        <Stack bar={bar} longest={@longest}/>
+        <span class="duty">{short_euros(to_euros(bar.total()))}</span>
+      </li>
+    }
+  </ul>
 }
 
 view Total() {

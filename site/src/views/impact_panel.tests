@@ -75,8 +75,10 @@ test "a lapsed supplier shows what a new declaration would win, and what it once
   expect tab.is_visible("Without Morava Harness") and total(tab) == "€4,272,000"
 }
 
-test "a supplier abroad has nothing at stake" {
+test "a supplier abroad has nothing at stake, so its parts are shown" {
   tab = open_tab("/")
   tab.click("Kitano Precision")
   expect tab.has_text(css(".impact"), "Nothing is at stake.") and tab.count(css(".move")) == 0
+  expect rows(tab, [".import .name", ".import .duty"])
+    == ["Chassis €21.0m", "Transmission €15.0m", "Engine €11.8m", "Interior €4.1m"]
 }

@@ -76,7 +76,7 @@ view Facts(model: Model) {
         "{Int(model.cars_a_month).with_commas()} cars at {euros(duty_per_car(model, outlook.under))}"
       </dd>
     </div>
-    if @supposed != @margin {
+    if not picking.picked.is_empty() {
       <div class="{verdict_for(@supposed).name}">
         <dt>{picking.question}</dt>
         <dd class="toned">{points(@supposed)}</dd>
