@@ -1,6 +1,6 @@
 .masthead {
   display: grid;
-  grid-template-columns: auto auto minmax(14rem, 28rem);
+  grid-template-columns: max-content max-content minmax(10rem, 28rem);
   justify-content: space-between;
   align-items: center;
   gap: 1rem 1.5rem;
