@@ -12,10 +12,12 @@ test "the page opens on the latest month, with the least margin first" {
   expect tab.count(css(".lane.failing")) == 6 and tab.count(css(".lane.on_edge")) == 6
 }
 
-test "each dot is drawn at its margin" {
+test "each dot is drawn at its margin, on a stem from the threshold" {
   tab = open_tab("/")
   expect tab.attribute(css(".lane:first-child .dot"), "style") == "left: 22.675%;"
   expect tab.attribute(css(".lane:last-child .dot"), "style") == "left: 74.575%;"
+  expect tab.attribute(css(".lane:first-child .stem"), "style") == "left: 22.675%; right: 50%;"
+  expect tab.attribute(css(".lane:last-child .stem"), "style") == "left: 50%; right: 25.425%;"
 }
 
 test "another month has its own rates and declarations" {

@@ -30,6 +30,7 @@ test "the move that's said to sink a model does sink it, and can be undone" {
   expect listed(tab)[5].ends_with("Heron Van at +1%")
   tab.type("Move the Yen", "1")
   expect margins(tab).has("Heron Van −0.05")
+  expect tab.texts(css(".rates .rise"))[5] == "+9.6%"
   expect headline_figures(tab)[..3] == ["10 of 17", "5", "€20.2m"]
   expect tab.has_text(css(".what-if"), "JPY +1%")
   tab.click("Back to the records")
