@@ -1,4 +1,5 @@
-// The figures in the page tests were worked out apart from this code, with exact fractions.
+// The figures in the views' tests were worked out apart from this code. reference/ has such a
+// calculation, which is compared with the page in these states and in many others.
 import test_tabs { css, open_tab }
 
 with test_tabs

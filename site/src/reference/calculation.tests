@@ -1,0 +1,70 @@
+// README.md's rules, worked out plainly in whole numbers, for the page to be compared with. It reads
+// the data and its types, but must never call the code in rules/ or use its constants. A slip there
+// would then change both answers.
+import ../data/rates { months }
+import ../data/suppliers { filings }
+import ../rules/agreement { Country }
+import ../rules/parts { Item, Model, Part }
+
+const region: List<Country> = [:germany, :poland, :czechia, :sweden, :britain]
+
+// A rate has seven decimal places, and a what-if is a percentage of that.
+const units_in_a_euro = 10_000_000 * 100
+
+// What a car is judged by. The rates are in the order of the currencies.
+pub data World { rates: List<Int>, declared: Set<Text>, threshold: Int }
+
+pub fn world_in(month: Int, shifts: [Int], threshold: Int) -> World {
+  date = months[month].date
+  valid = filings.filter(filed => filed.first <= date and date <= filed.last)
+  World {
+    rates: List.filled_by(shifts.size, at => months[month].quotes[at] * (100 + shifts[at])),
+    declared: Set.of(valid.map(filed => filed.supplier)),
+    threshold,
+  }
+}
+
+pub data Worth { value: Int, regional: Int }
+
+// In hundredths of a percent, rounded down.
+pub fn Worth.share(self) -> Int { @regional * 10_000 / @value }
+
+pub fn Worth.reaches(self, percent: Int) -> Bool { @regional * 100 >= @value * percent }
+
+pub fn World.cost(self, part: Part) -> Int { part.price * @rates[Int(part.currency)] }
+
+pub fn World.worth(self, items: [Item]) -> Worth {
+  var value = 0, regional = 0
+  for item in items {
+    match item {
+      :part(part) => {
+        value += @cost(part)
+        if region.has(part.made_in) and @declared.has(part.supplier) { regional += @cost(part) }
+      }
+      :assembly(_, inner) => {
+        inside = @worth(inner)
+        value += inside.value
+        regional += if inside.reaches(60) { inside.value } else { inside.regional }
+      }
+    }
+  }
+
+  Worth { value, regional }
+}
+
+pub fn World.is_free(self, model: Model) -> Bool { @worth(model.components).reaches(@threshold) }
+
+// In hundredths of a point.
+pub fn World.margin(self, model: Model) -> Int {
+  @worth(model.components).share() - @threshold * 100
+}
+
+pub fn World.duty_a_car(self, model: Model) -> Int { in_euros(@worth(model.components).value / 10) }
+
+pub fn World.duty(self, model: Model) -> Int { @duty_a_car(model) * model.cars_a_month }
+
+pub fn World.bill(self, models: [Model]) -> Int {
+  models.filter(model => not @is_free(model)).sum(model => @duty(model))
+}
+
+pub fn in_euros(value: Int) -> Int { (value + units_in_a_euro / 2) / units_in_a_euro }

@@ -1,0 +1,41 @@
+// Takes the page through a session, and compares it with the plain calculation after every step.
+import random
+import test_tabs { BrowserTab, open_tab }
+import ./choices { Choices, Step, random_step }
+import ./fleet_panels { expect_duty_timeline, expect_lanes, expect_masthead }
+
+with test_tabs
+
+fn expect_page(tab: BrowserTab, chosen: Choices) {
+  expect_masthead(tab, chosen)
+  expect_duty_timeline(tab, chosen)
+  expect_lanes(tab, chosen)
+}
+
+fn follow(steps: [Step]) {
+  tab = open_tab("/")
+  var chosen = Choices {}
+  for step in steps {
+    chosen.apply(step, tab)
+    expect_page(tab, chosen)
+  }
+}
+
+// The views' own tests have this state's figures written out, so they check the calculation too.
+test "the page opens with the calculation's figures" { expect_page(open_tab("/"), Choices {}) }
+
+test "a supposed threshold and supposed rates reach every figure, in any month" {
+  follow([:threshold(70), :month(14), :shift(:yen, 12), :shift(:zloty, -7), :back_to_records])
+}
+
+test "every month has the calculation's figures" {
+  set_time_limit(3m)
+  follow(List.filled_by(24, month => Step.month(month)))
+}
+
+// Opening a tab is slow, so this has a few long sessions in place of many generated ones.
+test "a session of random steps has the calculation's figures" {
+  set_time_limit(5m)
+  var rng = random.new(each(1..=4))
+  follow(List.filled_by(30, _ => random_step(edit rng)))
+}
