@@ -6,7 +6,7 @@ import ../data/suppliers { filings }
 import ../rules/agreement { Country }
 import ../rules/parts { Item, Model, Part }
 
-const region: List<Country> = [:germany, :poland, :czechia, :sweden, :britain]
+pub const region: List<Country> = [:germany, :poland, :czechia, :sweden, :britain]
 
 // A rate has seven decimal places, and a what-if is a percentage of that.
 const units_in_a_euro = 10_000_000 * 100
@@ -33,13 +33,17 @@ pub fn Worth.reaches(self, percent: Int) -> Bool { @regional * 100 >= @value * p
 
 pub fn World.cost(self, part: Part) -> Int { part.price * @rates[Int(part.currency)] }
 
+fn World.is_regional(self, part: Part) -> Bool {
+  region.has(part.made_in) and @declared.has(part.supplier)
+}
+
 pub fn World.worth(self, items: [Item]) -> Worth {
   var value = 0, regional = 0
   for item in items {
     match item {
       :part(part) => {
         value += @cost(part)
-        if region.has(part.made_in) and @declared.has(part.supplier) { regional += @cost(part) }
+        if @is_regional(part) { regional += @cost(part) }
       }
       :assembly(_, inner) => {
         inside = @worth(inner)
@@ -65,6 +69,51 @@ pub fn World.duty(self, model: Model) -> Int { @duty_a_car(model) * model.cars_a
 
 pub fn World.bill(self, models: [Model]) -> Int {
   models.filter(model => not @is_free(model)).sum(model => @duty(model))
+}
+
+pub fn World.without(self, suppliers: [Text]) -> World {
+  var declared = copy @declared
+  for supplier in suppliers { _ = declared.swap_remove(supplier) }
+  World { ..self, declared }
+}
+
+// The page adds up the cars that fall. This takes one bill from the other.
+pub fn World.stake(self, models: [Model], suppliers: [Text]) -> Int {
+  @without(suppliers).bill(models) - @bill(models)
+}
+
+// A part where it's fitted in a car. `origin` is the word that the page has for how it counts.
+pub data Fitted { part: Part, component: Text, origin: Text, cost: Int, cars: Int }
+
+pub fn Fitted.is_foreign(self) -> Bool { @origin == "Imported" or @origin == "Undeclared" }
+
+pub fn World.parts_of(self, model: Model) -> List<Fitted> {
+  model.components.flat_map(top => {
+    component = match top {
+      :part(part) => part.name
+      :assembly(name, _) => name
+    }
+
+    @origins(top, false).map(((part, origin)) => {
+      Fitted { part, component, origin, cost: @cost(part), cars: model.cars_a_month }
+    })
+  })
+}
+
+fn World.origins(self, item: Item, is_rolled_up: Bool) -> List<(Part, Text)> {
+  match item {
+    :part(part) => [(part, @origin(part, is_rolled_up))]
+    :assembly(_, items) => {
+      does_qualify = @worth(items).reaches(60)
+      items.flat_map(inner => @origins(inner, is_rolled_up or does_qualify))
+    }
+  }
+}
+
+pub fn World.origin(self, part: Part, is_rolled_up: Bool) -> Text {
+  if @is_regional(part) { return "Declared" }
+  if is_rolled_up { return "Rolled up" }
+  if region.has(part.made_in) { "Undeclared" } else { "Imported" }
 }
 
 pub fn in_euros(value: Int) -> Int { (value + units_in_a_euro / 2) / units_in_a_euro }

@@ -1,7 +1,8 @@
 // What an analyst can do on the page, and a plain record of what they've chosen so far.
 import random { Rng }
-import test_tabs { BrowserTab }
+import test_tabs { BrowserTab, css }
 import ../data/fleet { models }
+import ../rules/agreement { Country }
 import ../rules/money { Currency }
 import ../rules/parts { Model }
 import ./calculation { World, world_in }
@@ -11,9 +12,13 @@ pub type Step =
   | threshold(percent: Int)
   | shift(Currency, percent: Int)
   | back_to_records
+  | brush(low: Int, high: Int)
+  | country(Text)
+  | component(Text)
+  | search(Text)
 
 // The defaults are how the page opens.
-pub data Choices { month: Int = 23, threshold: Int = 75, shifts: [Int; 9] = [0; 9] }
+pub data Choices { month: Int = 23, threshold: Int = 75, shifts: [Int; 9] = [0; 9], low: Int = -3, high: Int = 3, country: Text? = none, component: Text? = none, search: Text = "" }
 
 pub fn Choices.is_supposing(self) -> Bool { @threshold != 75 or @shifts.any(shift => shift != 0) }
 
@@ -24,6 +29,15 @@ pub fn Choices.world_in(self, month: Int) -> World { world_in(month, @shifts, @t
 pub fn Choices.lineup(self) -> List<Model> {
   world = @world()
   models.sorted_by(model => world.margin(model))
+}
+
+// At an end of the axis, the brush also has the margins beyond it.
+pub fn Choices.brushed(self) -> List<Model> {
+  world = @world()
+  @lineup().filter(model => {
+    points = world.margin(model).floor_div(100)
+    (points >= @low or @low == -20) and (points < @high or @high == 20)
+  })
 }
 
 // Takes a step on the page and in the record. A step whose control isn't there is left out of both.
@@ -46,15 +60,64 @@ pub fn Choices.apply(edit self, step: Step, tab: BrowserTab) {
       @threshold = 75
       @shifts = [0; 9]
     }
+    :brush(low, high) => {
+      // Neither thumb can pass the other.
+      if low > @high { tab.type("Greatest margin", "{high}") }
+      tab.type("Least margin", "{low}")
+      tab.type("Greatest margin", "{high}")
+      @low = low
+      @high = high
+    }
+    :country(label) => @country = toggled(@country, label, "country", tab)
+    :component(label) => @component = toggled(@component, label, "component", tab)
+    :search(words) => {
+      tab.type("Find a supplier", words)
+      @search = words
+    }
   }
 }
 
+fn toggled(filter: Text?, label: Text, chart: Str, tab: BrowserTab) -> Text? {
+  if filter == label {
+    tab.click("Remove the filter {label}")
+    return none
+  }
+
+  if not click_if_there(tab, css(".by-{chart} .label", text: label)) { return filter }
+  label
+}
+
+fn click_if_there(tab: BrowserTab, target: Str) -> Bool {
+  if tab.count(target) == 0 { return false }
+  tab.click(target)
+  true
+}
+
+// None of these matches a name only once its accents are dropped.
+const searches: List<Text> = ["", "", "", "vistula", "ch", "ing", "nobody"]
+
 // The numbers cover the whole of each slider.
 pub fn random_step(edit rng: Rng) -> Step {
-  match rng.below(8) {
+  match rng.below(14) {
     0..=2 => :month(rng.below(24))
     3 => :threshold(rng.between(60, 90))
     4..=6 => :shift(Currency.all[rng.between(1, 8)], rng.between(-20, 20))
-    else => :back_to_records
+    7 => :back_to_records
+    else => random_narrowing(edit rng)
   }
 }
+
+// A step that only changes what the charts show.
+pub fn random_narrowing(edit rng: Rng) -> Step {
+  match rng.below(6) {
+    0..=2 => {
+      (one, other) = (rng.between(-20, 20), rng.between(-20, 20))
+      :brush(min(one, other), max(one, other))
+    }
+    3 => :country(one_of(edit rng, Country.all).label)
+    4 => :component(one_of(edit rng, one_of(edit rng, models).components).title())
+    else => :search(one_of(edit rng, searches))
+  }
+}
+
+fn one_of<T: Copy>(edit rng: Rng, items: [T]) -> T { items[rng.below(items.size)] }

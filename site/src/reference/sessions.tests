@@ -1,6 +1,7 @@
 // Takes the page through a session, and compares it with the plain calculation after every step.
 import random
 import test_tabs { BrowserTab, open_tab }
+import ./chart_panels { expect_brush, expect_spending, expect_suppliers }
 import ./choices { Choices, Step, random_step }
 import ./fleet_panels { expect_duty_timeline, expect_lanes, expect_masthead }
 
@@ -10,6 +11,9 @@ fn expect_page(tab: BrowserTab, chosen: Choices) {
   expect_masthead(tab, chosen)
   expect_duty_timeline(tab, chosen)
   expect_lanes(tab, chosen)
+  expect_brush(tab, chosen)
+  expect_spending(tab, chosen)
+  expect_suppliers(tab, chosen)
 }
 
 fn follow(steps: [Step]) {
@@ -26,6 +30,15 @@ test "the page opens with the calculation's figures" { expect_page(open_tab("/")
 
 test "a supposed threshold and supposed rates reach every figure, in any month" {
   follow([:threshold(70), :month(14), :shift(:yen, 12), :shift(:zloty, -7), :back_to_records])
+}
+
+test "the charts follow the brush, each other's filters and the search" {
+  set_time_limit(3m)
+  follow([
+    :month(15), :shift(:won, 9), :brush(-20, 20), :country("China"), :component("Interior"),
+    :search("odra"), :brush(-20, 0), :country("Poland"), :search(""), :component("Interior"),
+    :brush(0, 0),
+  ])
 }
 
 test "every month has the calculation's figures" {

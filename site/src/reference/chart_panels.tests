@@ -1,0 +1,81 @@
+// What the brush, and the supplier, country and component charts, have to say.
+import test_tabs { BrowserTab, css }
+import ../data/fleet { models }
+import ../data/rates { months }
+import ../data/suppliers { filings, supplier_named }
+import ../views/reading { rows }
+import ../wording { short_euros, signed }
+import ./calculation { Fitted, in_euros, region }
+import ./choices { Choices }
+
+pub fn expect_brush(tab: BrowserTab, chosen: Choices) {
+  brushed = chosen.brushed()
+  is_whole = chosen.low == -20 and chosen.high == 20
+  edges = if is_whole { "" } else { ", {signed(chosen.low)} to {signed(chosen.high)}" }
+  expect tab.texts(css(".brushed")) == ["{brushed.size} of {models.size} models{edges}"]
+  expect tab.texts(css(".lane:not(.outside) .name")) == brushed.map(model => model.name)
+  expect tab.texts(css(".scope strong"))
+    == [brushed.size.with_noun("brushed model", "brushed models")]
+}
+
+// A month's spending on the parts that have one label.
+pub data Spend { label: Text, foreign: Int, total: Int }
+
+// The most foreign comes first.
+pub fn spending(parts: [Fitted], label_of: fn(Fitted) -> Text) -> List<Spend> {
+  var found = List<Spend>()
+  for label in Set.of(parts.map(it => label_of(it))) {
+    own = parts.filter(it => label_of(it) == label)
+    found.push(Spend {
+      label,
+      foreign: own.filter(it => it.is_foreign()).sum(it => it.cost * it.cars),
+      total: own.sum(it => it.cost * it.cars),
+    })
+  }
+
+  found.sorted_by(spend => (-spend.foreign, -spend.total))
+}
+
+pub fn short(value: Int) -> Text { short_euros(in_euros(value)) }
+
+fn brushed_parts(chosen: Choices, country: Text?, component: Text?) -> List<Fitted> {
+  world = chosen.world()
+  chosen.brushed()
+    .flat_map(model => world.parts_of(model))
+    .filter(it => country is none or country == it.part.made_in.label)
+    .filter(it => component is none or component == it.component)
+}
+
+pub fn expect_spending(tab: BrowserTab, chosen: Choices) {
+  countries = spending(brushed_parts(chosen, none, chosen.component), it => it.part.made_in.label)
+  components = spending(brushed_parts(chosen, chosen.country, none), it => it.component)
+  for (chart, spends) in [(".by-country", countries), (".by-component", components)] {
+    expect rows(tab, ["{chart} .label", "{chart} .foreign", "{chart} .total"])
+      == spends.map(spend => "{spend.label} {short(spend.foreign)} {short(spend.total)}")
+  }
+}
+
+pub fn expect_suppliers(tab: BrowserTab, chosen: Choices) {
+  (world, brushed) = (chosen.world(), chosen.brushed())
+  all = spending(brushed_parts(chosen, chosen.country, chosen.component), it => it.part.supplier)
+  listed = all
+    .filter(spend => spend.label.lower_ascii().contains(chosen.search))
+    .map(spend => (spend, world.stake(brushed, [spend.label])))
+    .sorted_by(((spend, stake)) => (-stake, -in_euros(spend.total)))
+  expect rows(tab, [".by-supplier .label", ".by-supplier .total", ".by-supplier .stake"])
+    == listed.map(((spend, stake)) => {
+      "{spend.label} {short(spend.total)} {stake_text(chosen, spend.label, stake)}"
+    })
+
+  together = world.stake(brushed, listed.map(((spend, _)) => spend.label))
+  expect tab.texts(css(".together strong"))
+    == if all.is_empty() { [] } else { [short_euros(together)] }
+}
+
+fn stake_text(chosen: Choices, supplier: Str, stake: Int) -> Text {
+  if chosen.world().declared.has(supplier) { return short_euros(stake) }
+  if not region.has(supplier_named(supplier).country) { return "Abroad" }
+  date = months[chosen.month].date
+  has_lapsed = filings.any(filed => filed.supplier == supplier and filed.last < date)
+  if has_lapsed { "Expired" } else { "Not filed" }
+}
