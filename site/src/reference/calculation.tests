@@ -1,6 +1,7 @@
-// README.md's rules, worked out plainly in whole numbers, for the page to be compared with. It reads
-// the data and its types, but must never call the code in rules/ or use its constants. A slip there
-// would then change both answers.
+// README.md's rules, worked out plainly in whole numbers, for the page to be compared with. It
+// reads the data and its types, but must never call the code in rules/ or use its constants. A slip
+// there would then change both answers.
+import time { YearMonth }
 import ../data/rates { months }
 import ../data/suppliers { filings }
 import ../rules/agreement { Country }
@@ -77,9 +78,25 @@ pub fn World.without(self, suppliers: [Text]) -> World {
   World { ..self, declared }
 }
 
+pub fn World.including(self, suppliers: [Text]) -> World {
+  var declared = copy @declared
+  for supplier in suppliers { declared.add(supplier) }
+  World { ..self, declared }
+}
+
 // The page adds up the cars that fall. This takes one bill from the other.
 pub fn World.stake(self, models: [Model], suppliers: [Text]) -> Int {
   @without(suppliers).bill(models) - @bill(models)
+}
+
+pub fn World.saving(self, models: [Model], suppliers: [Text]) -> Int {
+  @bill(models) - @including(suppliers).bill(models)
+}
+
+// The last month of any declaration that a supplier had begun by this one.
+pub fn covered_until(supplier: Str, month: Int) -> YearMonth? {
+  begun = filings.filter(filed => filed.supplier == supplier and filed.first <= months[month].date)
+  begun.map(filed => filed.last).max()
 }
 
 // A part where it's fitted in a car. `origin` is the word that the page has for how it counts.

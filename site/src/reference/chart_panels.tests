@@ -1,11 +1,10 @@
 // What the brush, and the supplier, country and component charts, have to say.
 import test_tabs { BrowserTab, css }
 import ../data/fleet { models }
-import ../data/rates { months }
-import ../data/suppliers { filings, supplier_named }
+import ../data/suppliers { supplier_named }
 import ../views/reading { rows }
 import ../wording { short_euros, signed }
-import ./calculation { Fitted, in_euros, region }
+import ./calculation { Fitted, covered_until, in_euros, region }
 import ./choices { Choices }
 
 pub fn expect_brush(tab: BrowserTab, chosen: Choices) {
@@ -75,7 +74,5 @@ pub fn expect_suppliers(tab: BrowserTab, chosen: Choices) {
 fn stake_text(chosen: Choices, supplier: Str, stake: Int) -> Text {
   if chosen.world().declared.has(supplier) { return short_euros(stake) }
   if not region.has(supplier_named(supplier).country) { return "Abroad" }
-  date = months[chosen.month].date
-  has_lapsed = filings.any(filed => filed.supplier == supplier and filed.last < date)
-  if has_lapsed { "Expired" } else { "Not filed" }
+  if covered_until(supplier, chosen.month) is none { "Not filed" } else { "Expired" }
 }

@@ -2,10 +2,12 @@
 import random { Rng }
 import test_tabs { BrowserTab, css }
 import ../data/fleet { models }
+import ../data/rates { months }
+import ../data/suppliers { Supplier }
 import ../rules/agreement { Country }
 import ../rules/money { Currency }
 import ../rules/parts { Model }
-import ./calculation { World, world_in }
+import ./calculation { World, covered_until, region, world_in }
 
 pub type Step =
   | month(index: Int)
@@ -16,9 +18,23 @@ pub type Step =
   | country(Text)
   | component(Text)
   | search(Text)
+  | pick(supplier: Text)
+  | tick(supplier: Text)
+  | chase(is_ending: Bool)
+  | close_impact
 
 // The defaults are how the page opens.
-pub data Choices { month: Int = 23, threshold: Int = 75, shifts: [Int; 9] = [0; 9], low: Int = -3, high: Int = 3, country: Text? = none, component: Text? = none, search: Text = "" }
+pub data Choices {
+  month: Int = 23,
+  threshold: Int = 75,
+  shifts: [Int; 9] = [0; 9],
+  low: Int = -3,
+  high: Int = 3,
+  country: Text? = none,
+  component: Text? = none,
+  search: Text = "",
+  picked: List<Text> = [],
+}
 
 pub fn Choices.is_supposing(self) -> Bool { @threshold != 75 or @shifts.any(shift => shift != 0) }
 
@@ -37,6 +53,27 @@ pub fn Choices.brushed(self) -> List<Model> {
   @lineup().filter(model => {
     points = world.margin(model).floor_div(100)
     (points >= @low or @low == -20) and (points < @high or @high == 20)
+  })
+}
+
+pub fn Choices.is_withdrawing(self) -> Bool {
+  world = @world()
+  world.without(@picked).declared.size < world.declared.size
+}
+
+// The world in which the picked suppliers' declarations have changed.
+pub fn Choices.supposed(self) -> World {
+  if @is_withdrawing() { @world().without(@picked) } else { @world().including(@picked) }
+}
+
+// The suppliers in one of the watchlist's two groups.
+pub fn Choices.to_chase(self, is_ending: Bool) -> List<Text> {
+  world = @world()
+  later = months[@month].date.plus_months(3) else panic("the calendar goes on")
+  regional = Supplier.all.filter(it => region.has(it.country)).map(it => Text(it.label))
+  regional.filter(name => {
+    if not world.declared.has(name) { return not is_ending }
+    is_ending and covered_until(name, @month) is some(last) and last < later
   })
 }
 
@@ -74,6 +111,21 @@ pub fn Choices.apply(edit self, step: Step, tab: BrowserTab) {
       tab.type("Find a supplier", words)
       @search = words
     }
+    :pick(supplier) => if click_if_there(tab, css(".by-supplier .label", text: supplier)) {
+      @picked = if @picked == [supplier] { [] } else { [supplier] }
+    }
+    :tick(supplier) => if click_if_there(tab, css("[aria-label='Include {supplier}']")) {
+      others = @picked.filter(other => other != supplier)
+      @picked = if @picked.has(supplier) { others } else { others + [supplier] }
+    }
+    :chase(is_ending) => if not @to_chase(is_ending).is_empty() {
+      tab.click(css(if is_ending { ".group.ending .all" } else { ".group:not(.ending) .all" }))
+      @picked = @to_chase(is_ending)
+    }
+    :close_impact => if not @picked.is_empty() {
+      tab.click("Close the impact")
+      @picked = []
+    }
   }
 }
 
@@ -98,11 +150,15 @@ const searches: List<Text> = ["", "", "", "vistula", "ch", "ing", "nobody"]
 
 // The numbers cover the whole of each slider.
 pub fn random_step(edit rng: Rng) -> Step {
-  match rng.below(14) {
+  match rng.below(20) {
     0..=2 => :month(rng.below(24))
     3 => :threshold(rng.between(60, 90))
     4..=6 => :shift(Currency.all[rng.between(1, 8)], rng.between(-20, 20))
     7 => :back_to_records
+    8 | 9 => :pick(one_of(edit rng, Supplier.all).label)
+    10 | 11 => :tick(one_of(edit rng, Supplier.all).label)
+    12 | 13 => :chase(rng.chance(0.5))
+    14 => :close_impact
     else => random_narrowing(edit rng)
   }
 }

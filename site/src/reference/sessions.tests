@@ -3,6 +3,7 @@ import random
 import test_tabs { BrowserTab, open_tab }
 import ./chart_panels { expect_brush, expect_spending, expect_suppliers }
 import ./choices { Choices, Step, random_step }
+import ./declaration_panels { expect_impact, expect_moves, expect_watchlist }
 import ./fleet_panels { expect_duty_timeline, expect_lanes, expect_masthead }
 
 with test_tabs
@@ -14,6 +15,9 @@ fn expect_page(tab: BrowserTab, chosen: Choices) {
   expect_brush(tab, chosen)
   expect_spending(tab, chosen)
   expect_suppliers(tab, chosen)
+  expect_impact(tab, chosen)
+  expect_moves(tab, chosen)
+  expect_watchlist(tab, chosen)
 }
 
 fn follow(steps: [Step]) {
@@ -39,6 +43,22 @@ test "the charts follow the brush, each other's filters and the search" {
     :search("odra"), :brush(-20, 0), :country("Poland"), :search(""), :component("Interior"),
     :brush(0, 0),
   ])
+}
+
+test "a declared supplier has duty at stake, whoever is ticked beside it" {
+  set_time_limit(3m)
+
+  // Morava's declaration has lapsed, Calder never had one, and Kitano is abroad.
+  follow([
+    :tick("Kitano Precision"), :tick("Morava Harness"), :tick("Vistula Cells"),
+    :tick("Calder Tyres"), :tick("Kitano Precision"), :tick("Vistula Cells"), :month(20),
+    :threshold(80), :close_impact,
+  ])
+}
+
+test "the watchlist's groups open the impact of the month and the what-if on show" {
+  set_time_limit(3m)
+  follow([:month(14), :chase(false), :shift(:yuan, -15), :month(11), :chase(true), :threshold(68)])
 }
 
 test "every month has the calculation's figures" {

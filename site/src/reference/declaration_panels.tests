@@ -1,0 +1,159 @@
+// What the impact panel, the lanes' hollow dots and the watchlist have to say.
+import test_tabs { BrowserTab, css }
+import ../data/fleet { models }
+import ../data/rates { months }
+import ../data/suppliers { supplier_named }
+import ../rules/parts { Item, Model }
+import ../views/reading { headline_figures, rows, style }
+import ../wording { euros, points, short_euros, short_month }
+import ./calculation { World, covered_until, region }
+import ./chart_panels { short, spending }
+import ./choices { Choices }
+
+pub fn expect_impact(tab: BrowserTab, chosen: Choices) {
+  expect tab.texts(css(".by-supplier .supplier:has(:checked) [aria-pressed=true]"))
+    == tab.texts(css(".by-supplier .label")).filter(name => chosen.picked.has(name))
+  expect tab.texts(css(".impact .who")) == chosen.picked.map(name => {
+    country = supplier_named(name).country
+    status = if region.has(country) { status(name, chosen.month) } else { "Outside the region" }
+    "{if chosen.picked.size == 1 { country.label } else { name }} · {status}"
+  })
+
+  if chosen.picked.is_empty() {
+    expect tab.count(css(".impact")) == 0
+  } else if chosen.picked.any(name => region.has(supplier_named(name).country)) {
+    expect tab.texts(css(".impact h2")) == [question(chosen)]
+    expect_total(tab, chosen)
+    expect_cars(tab, chosen)
+  } else {
+    expect_imports(tab, chosen)
+  }
+}
+
+fn status(supplier: Str, month: Int) -> Text {
+  last = covered_until(supplier, month) else return "No declaration on file"
+  verb = if last < months[month].date { "expired after" } else { "valid through" }
+  "Declaration {verb} {short_month(last)}"
+}
+
+pub fn question(chosen: Choices) -> Text {
+  who = if chosen.picked.size == 1 { chosen.picked[0] } else { "{chosen.picked.size} suppliers" }
+  if chosen.is_withdrawing() { "Without {who}" } else { "If {who} declared" }
+}
+
+fn expect_total(tab: BrowserTab, chosen: Choices) {
+  (world, supposed, brushed) = (chosen.world(), chosen.supposed(), chosen.brushed())
+  whole = (supposed.bill(models) - world.bill(models)).abs()
+  part = (supposed.bill(brushed) - world.bill(brushed)).abs()
+  what = if chosen.is_withdrawing() { "at stake" } else { "saved" }
+  expect tab.has_text(css(".impact .total"), "{euros(whole)} of duty {what} a month")
+  expect tab.texts(css(".impact .total small")) == if whole == 0 {
+    []
+  } else {
+    ["That's for the whole fleet. The brushed models have {euros(part)} of it."]
+  }
+}
+
+fn expect_cars(tab: BrowserTab, chosen: Choices) {
+  (world, supposed) = (chosen.world(), chosen.supposed())
+  var turned = List<Text>(), shaken = List<Text>()
+  for model in chosen.lineup() {
+    car = "{model.name} {points(world.margin(model))} → {points(supposed.margin(model))}"
+    assemblies = changing_sides(model.components, world, supposed).join(" ")
+    if world.is_free(model) != supposed.is_free(model) {
+      why = if assemblies == "" { no_assembly } else { assemblies }
+      turned.push("{car} {euros(world.duty(model))} {why}")
+    } else if assemblies != "" {
+      verdict = if world.is_free(model) { "Still free" } else { "Pays anyway" }
+      shaken.push("{car} {verdict} {assemblies}")
+    }
+  }
+
+  for (list, cars) in [(".turned", turned), (".shaken", shaken)] {
+    expect rows(tab, ["{list} .name", "{list} .shift", "{list} .duty", "{list} .assemblies"])
+      == cars
+  }
+
+  verb = if chosen.is_withdrawing() { "fail" } else { "qualify" }
+  expect tab.texts(css(".impact h3"))[0] == if turned.is_empty() {
+    "No model would {verb} because of this"
+  } else {
+    "{turned.size.with_noun("model", "models")} would {verb}, with these assemblies"
+  }
+}
+
+const no_assembly = "No assembly changes sides. The parts alone tip it."
+
+// An assembly comes after those that are inside it.
+fn changing_sides(items: [Item], world: World, supposed: World) -> List<Text> {
+  var found = List<Text>()
+  for item in items {
+    :assembly(name, inner) = item else continue
+    found.append(changing_sides(inner, world, supposed))
+    (now, then) = (world.worth(inner), supposed.worth(inner))
+    if now.reaches(60) != then.reaches(60) {
+      found.push("{name} {now.share() / 100}% → {then.share() / 100}%")
+    }
+  }
+
+  found
+}
+
+fn expect_imports(tab: BrowserTab, chosen: Choices) {
+  world = chosen.world()
+  parts = chosen.lineup().flat_map(model => world.parts_of(model))
+  spends = spending(parts.filter(it => chosen.picked.has(it.part.supplier)), it => it.component)
+  expect tab.has_text(css(".impact"), "Nothing is at stake.")
+  expect rows(tab, [".import .name", ".import .duty"])
+    == spends.map(spend => "{spend.label} {short(spend.total)}")
+}
+
+pub fn expect_moves(tab: BrowserTab, chosen: Choices) {
+  (world, supposed, lineup) = (chosen.world(), chosen.supposed(), chosen.lineup())
+  moving = lineup.filter(model => world.margin(model) != supposed.margin(model))
+  expect tab.texts(css(".lane:has(.move) .name")) == moving.map(model => model.name)
+  expect tab.texts(css(".lane:has(.crosses) .name"))
+    == moving.filter(model => world.is_free(model) != supposed.is_free(model)).map(it => it.name)
+
+  for at, model in lineup {
+    lane = ".lane:nth-child({at + 1})"
+    expect style(tab, "{lane} .dot") == place(world.margin(model))
+    if moving.has(model) { expect style(tab, "{lane} .ghost-dot") == place(supposed.margin(model)) }
+  }
+}
+
+// The axis runs 20 points each way.
+fn place(margin: Int) -> Text {
+  thousandths = (margin.clamp(-2000, 2000) + 2000) * 25
+  var digits = "{thousandths / 1000}.{(thousandths % 1000).zero_pad(3)}"
+  while digits.ends_with("0") { digits.truncate(digits.size - 1) }
+  "left: {digits.strip_suffix(".") else digits}%;"
+}
+
+pub fn expect_watchlist(tab: BrowserTab, chosen: Choices) {
+  world = chosen.world()
+  (ending, lapsed) = (chosen.to_chase(true), chosen.to_chase(false))
+  at_stake = group(
+    "Ending within 3 months",
+    ending,
+    names => "{short_euros(world.stake(models, names))} at stake",
+  )
+  to_save = group(
+    "Lapsed or never filed",
+    lapsed,
+    names => "{short_euros(world.saving(models, names))} to save",
+  )
+  expect rows(tab, [".watchlist .label", ".watchlist .worth"]) == at_stake + to_save
+  expect tab.texts(css(".watchlist small"))
+    == (ending + lapsed).map(name => status(name, chosen.month))
+
+  expect headline_figures(tab)[3] == short_euros(world.stake(models, ending))
+  expect tab.texts(css(".figures dd + dd"))[3]
+    == "{ending.size.with_noun("declaration ends", "declarations end")} soon"
+}
+
+fn group(title: Str, names: [Text], worth: fn([Text]) -> Text) -> List<Text> {
+  var entries: List<Text> = ["{title} {if names.is_empty() { "None" } else { worth(names) }}"]
+  for name in names { entries.push("{name} {worth([name])}") }
+  entries
+}
