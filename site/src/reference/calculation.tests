@@ -5,6 +5,7 @@ import time { YearMonth }
 import ../data/rates { months }
 import ../data/suppliers { filings }
 import ../rules/agreement { Country }
+import ../rules/money { Currency }
 import ../rules/parts { Item, Model, Part }
 
 pub const region: List<Country> = [:germany, :poland, :czechia, :sweden, :britain]
@@ -91,6 +92,20 @@ pub fn World.stake(self, models: [Model], suppliers: [Text]) -> Int {
 
 pub fn World.saving(self, models: [Model], suppliers: [Text]) -> Int {
   @bill(models) - @including(suppliers).bill(models)
+}
+
+// The same world, with one currency moved from a month's rate.
+pub fn World.with_rate(self, currency: Currency, month: Int, shift: Int) -> World {
+  var rates = copy @rates
+  rates[Int(currency)] = months[month].quotes[Int(currency)] * (100 + shift)
+  World { ..self, rates }
+}
+
+// The points that a car has won through one currency's move since the first month.
+pub fn World.effect(self, currency: Currency, model: Model) -> F64 {
+  (now, then) = (@worth(model.components), @with_rate(currency, 0, 0).worth(model.components))
+  above = i128(now.regional) * then.value - i128(then.regional) * now.value
+  F64(above * 100) / F64(i128(now.value) * then.value)
 }
 
 // The last month of any declaration that a supplier had begun by this one.

@@ -3,6 +3,7 @@ import random
 import test_tabs { BrowserTab, open_tab }
 import ./chart_panels { expect_brush, expect_spending, expect_suppliers }
 import ./choices { Choices, Step, random_step }
+import ./currency_panels { expect_currencies }
 import ./declaration_panels { expect_impact, expect_moves, expect_watchlist }
 import ./fleet_panels { expect_duty_timeline, expect_lanes, expect_masthead }
 
@@ -18,6 +19,7 @@ fn expect_page(tab: BrowserTab, chosen: Choices) {
   expect_impact(tab, chosen)
   expect_moves(tab, chosen)
   expect_watchlist(tab, chosen)
+  expect_currencies(tab, chosen)
 }
 
 fn follow(steps: [Step]) {
@@ -59,6 +61,11 @@ test "a declared supplier has duty at stake, whoever is ticked beside it" {
 test "the watchlist's groups open the impact of the month and the what-if on show" {
   set_time_limit(3m)
   follow([:month(14), :chase(false), :shift(:yuan, -15), :month(11), :chase(true), :threshold(68)])
+}
+
+test "the first model to fail is looked for from where each currency's slider is" {
+  set_time_limit(3m)
+  follow([:shift(:yen, 10), :shift(:zloty, -20), :brush(-20, 20), :shift(:won, 20), :month(3)])
 }
 
 test "every month has the calculation's figures" {

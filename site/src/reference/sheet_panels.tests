@@ -1,0 +1,118 @@
+// What a model's sheet has to say.
+import test_tabs { BrowserTab, css }
+import ../data/rates { months }
+import ../rules/parts { Item, Model }
+import ../views/reading { rows }
+import ../wording { euros, month_name, percent, points }
+import ./calculation { World, in_euros }
+import ./choices { Choices }
+import ./currency_panels { expect_model_currencies }
+import ./declaration_panels { question }
+import ./fleet_panels { expect_columns, suppositions, tone }
+
+// This leaves out the tree, whose rows depend on which branches are open.
+pub fn expect_sheet(tab: BrowserTab, chosen: Choices, model: Model) {
+  expect_heading(tab, chosen, model)
+  expect_facts(tab, chosen, model)
+  expect_foreign_parts(tab, chosen.world(), model)
+  expect_model_currencies(tab, chosen, model)
+
+  history = List.filled_by(months.size, month => chosen.world_in(month).margin(model))
+  expect_columns(tab, ".margin-timeline", chosen, month => points(history[month]))
+  expect tab.texts(css(".margin-timeline small"))
+    == ["Between {points(history.sorted()[0])} and {points(history.sorted()[months.size - 1])}"]
+}
+
+fn expect_heading(tab: BrowserTab, chosen: Choices, model: Model) {
+  margin = chosen.world().margin(model)
+  verdict = if margin < 0 { "Pays duty" } else if margin < 200 { "On the edge" } else { "Clear" }
+  supposing = if chosen.is_supposing() { ", supposing {suppositions(chosen)}" } else { "" }
+  expect tab.texts(css("dialog .top.{tone(margin)} > :is(h2, span)"))
+    == [model.name, verdict, "{month_name(months[chosen.month].date)}{supposing}"]
+}
+
+fn expect_facts(tab: BrowserTab, chosen: Choices, model: Model) {
+  world = chosen.world()
+  worth = world.worth(model.components)
+  var facts: List<Text> = [
+    "Margin",
+    points(world.margin(model)),
+    "points from {chosen.threshold}%",
+    "Regional content",
+    percent(worth.share()),
+    "{euros(in_euros(worth.regional))} of {euros(in_euros(worth.value))}",
+    "Duty {if world.is_free(model) { "avoided" } else { "owed" }} a month",
+    euros(world.duty(model)),
+    "{Int(model.cars_a_month).with_commas()} cars at {euros(world.duty_a_car(model))}",
+  ]
+  if not chosen.picked.is_empty() {
+    facts += [question(chosen), points(chosen.supposed().margin(model)), "would be its margin"]
+  }
+
+  expect tab.texts(css(".facts :is(dt, dd)")) == facts
+}
+
+fn expect_foreign_parts(tab: BrowserTab, world: World, model: Model) {
+  value = world.worth(model.components).value
+  foreign = world.parts_of(model).filter(it => it.is_foreign()).sorted_by(it => -it.cost)
+  listed = min(5, foreign.size)
+  var expected = foreign[..listed].map(it => {
+    "{it.part.name}{it.part.supplier} · {it.origin} {weight(it.cost, value)}"
+  })
+
+  if foreign.size > listed {
+    rest = (foreign.size - listed).with_noun("smaller part", "smaller parts")
+    expected.push("{rest} {weight(foreign[listed..].sum(it => it.cost), value)}")
+  }
+
+  expect rows(tab, [".foreign-parts .what", ".foreign-parts .weight"]) == expected
+}
+
+fn weight(cost: Int, value: Int) -> Text { percent((cost * 10_000 + value / 2) / value) }
+
+// The tree starts out open at just the components that fail.
+pub fn expect_first_branches(tab: BrowserTab, world: World, model: Model) {
+  var failing = List<Text>()
+  for item in model.components {
+    if item is :assembly(name, items) and not world.worth(items).reaches(60) { failing.push(name) }
+  }
+
+  expect tab.texts(css(".tree [aria-expanded=true] strong")) == failing
+}
+
+pub fn open_every_branch(tab: BrowserTab) {
+  while tab.texts(css(".tree [aria-expanded=false] strong")).first() is some(name) {
+    tab.click(css(".tree strong", text: name))
+  }
+}
+
+pub fn expect_whole_tree(tab: BrowserTab, chosen: Choices, model: Model) {
+  expect rows(tab, [".tree .what", ".tree .how", ".tree .cost"])
+    == tree_rows(model.components, chosen.world(), chosen.supposed(), false)
+}
+
+fn tree_rows(items: [Item], world: World, supposed: World, is_rolled_up: Bool) -> List<Text> {
+  var found = List<Text>()
+  for item in items {
+    match item {
+      :part(part) => {
+        (origin, cost) = (world.origin(part, is_rolled_up), euros(in_euros(world.cost(part))))
+        found.push("{part.name}{part.supplier} · {part.made_in.label} {origin} {cost}")
+      }
+      :assembly(name, inner) => {
+        (now, then) = (world.worth(inner), supposed.worth(inner))
+        verdict = match (now.reaches(60), then.reaches(60)) {
+          (true, true) => "Qualifies"
+          (true, false) => "QualifiesWould fail at {percent(then.share())}"
+          (false, true) => "FailsWould qualify at {percent(then.share())}"
+          (false, false) => "Fails"
+        }
+
+        found.push("{name}{verdict} {percent(now.share())} {euros(in_euros(now.value))}")
+        found += tree_rows(inner, world, supposed, is_rolled_up or now.reaches(60))
+      }
+    }
+  }
+
+  found
+}

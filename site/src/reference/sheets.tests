@@ -1,0 +1,52 @@
+// Opens models' sheets, and compares all that's on them with the plain calculation.
+import random
+import test_tabs { BrowserTab, css, open_tab }
+import ../data/fleet { models }
+import ../rules/parts { Model }
+import ./choices { Choices, Step, random_step }
+import ./sheet_panels { expect_first_branches, expect_sheet, expect_whole_tree, open_every_branch }
+
+with test_tabs
+
+// The tree only draws the rows that are near the screen.
+fn open_tall_tab() -> BrowserTab {
+  tab = open_tab("/")
+  tab.resize(1440, 2800)
+  tab
+}
+
+// The month is changed while the sheet is open, so a figure that doesn't follow it is noticed.
+fn inspect(tab: BrowserTab, edit chosen: Choices, model: Model, next_month: Int) {
+  tab.click(css(".lane .name", text: model.name))
+  expect_first_branches(tab, chosen.world(), model)
+  open_every_branch(tab)
+  expect_sheet(tab, chosen, model)
+  expect_whole_tree(tab, chosen, model)
+
+  tab.type("Month of this sheet", "{next_month}")
+  chosen.month = next_month
+  expect_sheet(tab, chosen, model)
+  expect_whole_tree(tab, chosen, model)
+  tab.click("Close")
+}
+
+test "a picked supplier marks what would change, and the parts still count as they do now" {
+  set_time_limit(3m)
+  tab = open_tall_tab()
+  var chosen = Choices {}
+  chosen.apply(:pick(each("Vistula Cells", "Morava Harness")), tab)
+  hybrid =
+    models.first_where(model => model.name == "Avocet Hybrid") else panic("it's in the fleet")
+  inspect(tab, edit chosen, hybrid, 14)
+}
+
+test "each model's sheet has the calculation's figures, after random steps" {
+  set_time_limit(5m)
+  third = each(0..3)
+  tab = open_tall_tab()
+  var rng = random.new(third), chosen = Choices {}
+  for at in third..models.size by 3 {
+    for _ in 0..5 { chosen.apply(random_step(edit rng), tab) }
+    inspect(tab, edit chosen, models[at], rng.below(24))
+  }
+}
