@@ -1,5 +1,6 @@
 import widgets/tooltips { Tooltips }
 import ./state/inspecting
+import ./state/outlook
 import ./state/picking
 import ./views/currencies { Currencies }
 import ./views/impact_panel { ImpactPanel }
@@ -9,7 +10,15 @@ import ./views/model_sheet { ModelSheet }
 import ./views/spending { Key, Spending }
 import ./views/supplier_chart { SupplierChart }
 import ./views/terms { Terms }
+import ./views/timeline { DutyTimeline, MarginTimeline }
 import ./views/watchlist { Watchlist }
+
+// Only their own controls change the month and the what-ifs, so no brush, filter or search can.
+claim never uses outlook.show_month except [DutyTimeline, MarginTimeline]
+claim never uses outlook.toggle_play except [DutyTimeline]
+claim never uses outlook.set_shift except [Currencies]
+claim never uses outlook.set_threshold except [Currencies]
+claim never uses outlook.reset_what_if except [Masthead]
 
 view Page() {
   <div class="app">

@@ -47,11 +47,12 @@ fn expect_total(tab: BrowserTab, chosen: Choices) {
   part = (supposed.bill(brushed) - world.bill(brushed)).abs()
   what = if chosen.is_withdrawing() { "at stake" } else { "saved" }
   expect tab.has_text(css(".impact .total"), "{euros(whole)} of duty {what} a month")
-  expect tab.texts(css(".impact .total small")) == if whole == 0 {
-    []
-  } else {
-    ["That's for the whole fleet. The brushed models have {euros(part)} of it."]
-  }
+  expect tab.texts(css(".impact .total small"))
+    == if whole == 0 {
+      []
+    } else {
+      ["That's for the whole fleet. The brushed models have {euros(part)} of it."]
+    }
 }
 
 fn expect_cars(tab: BrowserTab, chosen: Choices) {
@@ -75,11 +76,12 @@ fn expect_cars(tab: BrowserTab, chosen: Choices) {
   }
 
   verb = if chosen.is_withdrawing() { "fail" } else { "qualify" }
-  expect tab.texts(css(".impact h3"))[0] == if turned.is_empty() {
-    "No model would {verb} because of this"
-  } else {
-    "{turned.size.with_noun("model", "models")} would {verb}, with these assemblies"
-  }
+  expect tab.texts(css(".impact h3"))[0]
+    == if turned.is_empty() {
+      "No model would {verb} because of this"
+    } else {
+      "{turned.size.with_noun("model", "models")} would {verb}, with these assemblies"
+    }
 }
 
 const no_assembly = "No assembly changes sides. The parts alone tip it."
@@ -118,7 +120,9 @@ pub fn expect_moves(tab: BrowserTab, chosen: Choices) {
   for at, model in lineup {
     lane = ".lane:nth-child({at + 1})"
     expect style(tab, "{lane} .dot") == place(world.margin(model))
-    if moving.has(model) { expect style(tab, "{lane} .ghost-dot") == place(supposed.margin(model)) }
+    if moving.has(model) {
+      expect style(tab, "{lane} .ghost-dot") == place(supposed.margin(model))
+    }
   }
 }
 
