@@ -11,6 +11,12 @@ pub const whole = Band { low: -reach, high: reach }
 // A band has its low edge but not its high one, so that 0 parts the cars that fail from those that
 // qualify. At an end of the axis it also has the margins beyond, since they're drawn there.
 pub fn Band.has(self, margin: Int) -> Bool {
+  claim if -reach * 100 <= margin < reach * 100 {
+    result == (@low <= margin.floor_div(100) < @high)
+  }
+
+  claim if margin < -reach * 100 { result == (@low == -reach) }
+  claim if margin >= reach * 100 { result == (@high == reach) }
   claim if self == whole { result }
   claim if result and @low == 0 { margin >= 0 }
   claim if result and @high == 0 { margin < 0 }

@@ -19,7 +19,9 @@ pub fn Content.share(self) -> Int {
     result * @total <= @regional * 10_000 < (result + 1) * @total
   }
 
-  claim every threshold: Percent { (result >= threshold * 100) == @meets(threshold) }
+  claim every threshold: Percent {
+    (result >= threshold * 100) == (@total > 0 and @regional * 100 >= @total * threshold)
+  }
 
   if @total == 0 { 0 } else { Int(i128(@regional) * 10_000 / @total) }
 }
@@ -44,6 +46,16 @@ pub spec fn regional_value_of(item: Item, under: Conditions) -> Int {
       inside = items.sum(inner => regional_value_of(inner, under))
       if inside * 100 >= whole * assembly_threshold { whole } else { inside }
     }
+  }
+}
+
+// The regional share of these items, in hundredths of a percent and rounded down.
+pub spec fn share_of(items: [Item], under: Conditions) -> Int {
+  value = items.sum(item => value_of(item, under))
+  if value <= 0 {
+    0
+  } else {
+    items.sum(item => regional_value_of(item, under)) * 10_000 / value
   }
 }
 
@@ -98,6 +110,7 @@ pub fn qualifies(model: Model, under: Conditions) -> Bool {
 
 // How far a car is above its threshold, in hundredths of a point. It's negative if it's below.
 pub fn margin_of(model: Model, under: Conditions) -> Int {
+  claim result == share_of(model.components, under) - under.threshold * 100
   claim (result >= 0) == is_duty_free(model, under)
 
   content_of(model.components, under).share() - under.threshold * 100

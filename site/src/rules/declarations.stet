@@ -31,6 +31,19 @@ pub fn status_of(declarations: [Declaration], supplier: Str, month: YearMonth) -
     filed.supplier == supplier and filed.first <= month and month <= filed.last
   }
 
+  claim (result is :missing)
+    == every filed in declarations { filed.supplier != supplier or month < filed.first }
+
+  // The month that's named is the last that any declaration which has begun covers.
+  claim if result is :valid(last) | :expired(last) {
+    (any filed in declarations {
+      filed.supplier == supplier and filed.first <= month and filed.last == last
+    })
+      and every filed in declarations {
+        if filed.supplier == supplier and filed.first <= month { filed.last <= last }
+      }
+  }
+
   begun = declarations.filter(filed => filed.supplier == supplier and filed.first <= month)
   longest = begun.max_by(filed => filed.last) else return :missing
   if month <= longest.last { :valid(longest.last) } else { :expired(longest.last) }

@@ -13,6 +13,11 @@ pub spec fn duty_on(model: Model, under: Conditions) -> Int {
 }
 
 pub fn duty_per_car(model: Model, under: Conditions) -> Euros {
+  // It's never more than half a euro from a tenth of the car's value.
+  spec value = model.components.sum(item => value_of(item, under))
+  claim -5 * one_euro < 10 * result * one_euro - value <= 5 * one_euro
+  claim result * model.cars_a_month == duty_on(model, under)
+
   (content_of(model.components, under).total * duty_percent + 50 * one_euro) / (100 * one_euro)
 }
 

@@ -1,7 +1,7 @@
 // Which cars and assemblies qualify under one set of conditions, but not under another.
 import ./agreement { assembly_threshold }
 import ./conditions { Conditions }
-import ./content { content_of, is_duty_free, qualifies, regional_value_of, value_of }
+import ./content { content_of, is_duty_free, qualifies, regional_value_of, share_of, value_of }
 import ./parts { Item, Model }
 
 pub fn fallen_cars(models: [Model], before: Conditions, after: Conditions) -> List<Model> {
@@ -21,7 +21,8 @@ pub data Fall { name: Text, before: Int, after: Int }
 
 // An inner assembly comes before the one that it's in, which is the order in which they topple.
 pub fn fallen_assemblies(items: [Item], before: Conditions, after: Conditions) -> List<Fall> {
-  claim result.map(fall => fall.name) == items.flat_map(item => names_fallen(item, before, after))
+  claim result.map(fall => (fall.name, fall.before, fall.after))
+    == items.flat_map(item => falls_in(item, before, after))
 
   var falls = List<Fall>()
   for item in items {
@@ -36,12 +37,16 @@ pub fn fallen_assemblies(items: [Item], before: Conditions, after: Conditions) -
   falls
 }
 
-spec fn names_fallen(item: Item, before: Conditions, after: Conditions) -> [Text] {
+spec fn falls_in(item: Item, before: Conditions, after: Conditions) -> [(Text, Int, Int)] {
   match item {
     :part(_) => []
     :assembly(name, items) => {
-      inside = items.flat_map(inner => names_fallen(inner, before, after))
-      if rolls_up(items, before) and not rolls_up(items, after) { inside + [name] } else { inside }
+      inside = items.flat_map(inner => falls_in(inner, before, after))
+      if rolls_up(items, before) and not rolls_up(items, after) {
+        inside + [(name, share_of(items, before), share_of(items, after))]
+      } else {
+        inside
+      }
     }
   }
 }

@@ -1,6 +1,6 @@
 // The models in order of their margins.
 import ./conditions { Conditions }
-import ./content { margin_of }
+import ./content { margin_of, share_of }
 import ./parts { Model }
 
 // A car that qualifies by less than this many points is on the edge.
@@ -15,6 +15,7 @@ pub table Verdict | label: Str {
 // The margin is in hundredths of a point, as `margin_of` gives it.
 pub fn verdict_for(margin: Int) -> Verdict {
   claim (result == :failing) == (margin < 0)
+  claim (result == :clear) == (margin >= 200)
 
   if margin < 0 { :failing } else if margin < edge_points * 100 { :on_edge } else { :clear }
 }
@@ -22,6 +23,9 @@ pub fn verdict_for(margin: Int) -> Verdict {
 // The model with the least margin comes first.
 pub fn ranked(models: [Model], under: Conditions) -> List<Model> {
   claim is_permutation(result, models)
+  claim every at in 1..result.size {
+    share_of(result[at - 1].components, under) <= share_of(result[at].components, under)
+  }
 
   models.sorted_by(model => margin_of(model, under))
 }
