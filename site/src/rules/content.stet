@@ -59,6 +59,13 @@ pub spec fn share_of(items: [Item], under: Conditions) -> Int {
   }
 }
 
+// Whether an assembly of these items counts as wholly regional.
+pub spec fn rolls_up(items: [Item], under: Conditions) -> Bool {
+  value = items.sum(item => value_of(item, under))
+  value > 0
+    and items.sum(item => regional_value_of(item, under)) * 100 >= value * assembly_threshold
+}
+
 // Whether the agreement lets a car off its duty.
 pub spec fn is_duty_free(model: Model, under: Conditions) -> Bool {
   value = model.components.sum(item => value_of(item, under))

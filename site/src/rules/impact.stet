@@ -1,7 +1,7 @@
 // Which cars and assemblies qualify under one set of conditions, but not under another.
 import ./agreement { assembly_threshold }
 import ./conditions { Conditions }
-import ./content { content_of, is_duty_free, qualifies, regional_value_of, share_of, value_of }
+import ./content { content_of, is_duty_free, qualifies, rolls_up, share_of }
 import ./parts { Item, Model }
 
 pub fn fallen_cars(models: [Model], before: Conditions, after: Conditions) -> List<Model> {
@@ -49,10 +49,4 @@ spec fn falls_in(item: Item, before: Conditions, after: Conditions) -> [(Text, I
       }
     }
   }
-}
-
-spec fn rolls_up(items: [Item], under: Conditions) -> Bool {
-  value = items.sum(item => value_of(item, under))
-  value > 0
-    and items.sum(item => regional_value_of(item, under)) * 100 >= value * assembly_threshold
 }
