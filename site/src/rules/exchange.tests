@@ -9,8 +9,10 @@ fn mixed(name: Str, regional: Int, foreign: Int) -> Model {
   car(name, [part("Ash", regional, currency: :zloty), imported(foreign)])
 }
 
-fn tipping(models: [Model], currency: Currency) -> Tipping? {
-  first_to_tip(models, currency, declared_by(["Ash"]), month_at(10_000_000), 0)
+fn tipping(models: [Model], currency: Currency, from: Shift = 0) -> Tipping? {
+  var under = declared_by(["Ash"])
+  under.rates[Int(currency)] = 10_000_000 * (100 + from)
+  first_to_tip(models, currency, under, month_at(10_000_000), from)
 }
 
 test "a foreign currency that has doubled costs points, and a regional one wins them" {
@@ -27,6 +29,14 @@ test "the nearest shift that tips a car is found, in either direction" {
   expect tipping(models, :yen) == Tipping { model: "Nearer", shift: 6 }
   expect tipping(models, :zloty) == Tipping { model: "Nearer", shift: -5 }
   expect tipping(models, :won) is none
+}
+
+test "the search starts from the shift that's already supposed" {
+  // One car fails if the yen is up by more than 5%, and the other if it's up by more than 15%.
+  models = [mixed("Nearer", 735, 300), mixed("Safer", 805, 300)]
+  expect tipping(models, :yen, from: 8) == Tipping { model: "Nearer", shift: 5 }
+  expect tipping(models, :yen, from: 13) == Tipping { model: "Safer", shift: 16 }
+  expect tipping(models[1..], :yen, from: -20) == Tipping { model: "Safer", shift: 16 }
 }
 
 test "a failing car can be tipped back" {
