@@ -12,6 +12,22 @@ pub spec fn duty_on(model: Model, under: Conditions) -> Int {
   (value * duty_percent + 50 * one_euro) / (100 * one_euro) * model.cars_a_month
 }
 
+// What a month's cars pay in all.
+pub spec fn bill(models: [Model], under: Conditions) -> Int {
+  models.sum(model => if is_duty_free(model, under) { 0 } else { duty_on(model, under) })
+}
+
+// What the cars pay that qualify under the first conditions, but not under the second.
+pub spec fn loss(models: [Model], before: Conditions, after: Conditions) -> Int {
+  models.sum(model => {
+    if is_duty_free(model, before) and not is_duty_free(model, after) {
+      duty_on(model, before)
+    } else {
+      0
+    }
+  })
+}
+
 pub fn duty_per_car(model: Model, under: Conditions) -> Euros {
   // It's never more than half a euro from a tenth of the car's value.
   spec value = model.components.sum(item => value_of(item, under))
@@ -28,8 +44,7 @@ pub fn monthly_duty(model: Model, under: Conditions) -> Euros {
 }
 
 pub fn duty_owed(models: [Model], under: Conditions) -> Euros {
-  claim result
-    == models.sum(model => if is_duty_free(model, under) { 0 } else { duty_on(model, under) })
+  claim result == bill(models, under)
 
   var owed = 0
   for model in models {
@@ -41,13 +56,7 @@ pub fn duty_owed(models: [Model], under: Conditions) -> Euros {
 
 // The duty on the cars that qualify under the first conditions, but not under the second.
 pub fn duty_lost(models: [Model], before: Conditions, after: Conditions) -> Euros {
-  claim result == models.sum(model => {
-    if is_duty_free(model, before) and not is_duty_free(model, after) {
-      duty_on(model, before)
-    } else {
-      0
-    }
-  })
+  claim result == loss(models, before, after)
 
   var lost = 0
   for model in models {
@@ -63,4 +72,9 @@ pub fn duty_lost(models: [Model], before: Conditions, after: Conditions) -> Euro
 // not by supplier, so a car that several of them would sink is counted once.
 pub fn duty_at_stake(models: [Model], under: Conditions, suppliers: [Text]) -> Euros {
   duty_lost(models, under, under.without(suppliers))
+}
+
+// The duty that would no longer be owed if these suppliers all had declarations.
+pub fn duty_saved(models: [Model], under: Conditions, suppliers: [Text]) -> Euros {
+  duty_lost(models, under.including(suppliers), under)
 }

@@ -28,6 +28,12 @@ test "a car that either of two suppliers would sink is counted once" {
   expect duty_at_stake(fleet(), everyone(), ["Ash", "Birch", "Cedar"]) == 13_000
 }
 
+test "a declaration saves the duty of only those cars that it makes qualify" {
+  expect duty_saved(fleet(), declared_by(["Birch"]), ["Ash"]) == 10_000
+  expect duty_saved(fleet(), declared_by([]), ["Ash"]) == 0
+  expect duty_saved(fleet(), declared_by([]), ["Ash", "Birch", "Birch"]) == 13_000
+}
+
 test "two suppliers can sink a car that neither would alone" {
   pair = [car("Pair", [part("Ash", 200), part("Birch", 200), part("Cedar", 600)])]
   expect duty_at_stake(pair, everyone(), ["Ash"]) == 0

@@ -1,7 +1,7 @@
 // What must never happen to an analyst, proved for every tree of parts and every set of rates.
 import ./conditions { Conditions }
 import ./content { content_of, is_duty_free, qualifies, regional_value_of, value_of }
-import ./duty { duty_at_stake, duty_on, duty_owed }
+import ./duty { bill, duty_at_stake, duty_on, duty_owed, duty_saved, loss }
 import ./parts { Item, Model, parts_in }
 
 // However deeply its parts are nested, and whatever rolls up, a car is worth the sum of their
@@ -36,23 +36,41 @@ pub proof fn stake_is_the_rise_in_duty(models: [Model], under: Conditions, suppl
   claim duty_owed(models, under) + duty_at_stake(models, under, suppliers)
     == duty_owed(models, under.without(suppliers))
 
-  spec fewer = under.without(suppliers)
-  prove every model in models { fares_no_better(model, fewer, under) } by {
-    car_fares_no_better(model, fewer, under)
+  loss_is_the_rise_in_duty(models, under, under.without(suppliers))
+}
+
+// The duty that's saved is just what the bill would fall by.
+pub proof fn saving_is_the_fall_in_duty(models: [Model], under: Conditions, suppliers: [Text]) {
+  claim duty_owed(models, under) - duty_saved(models, under, suppliers)
+    == duty_owed(models, under.including(suppliers))
+
+  loss_is_the_rise_in_duty(models, under.including(suppliers), under)
+}
+
+// Whether two sets of conditions are the same, but for declarations that the first one lacks.
+pub spec fn has_no_more(fewer: Conditions, more: Conditions) -> Bool {
+  fewer.rates == more.rates and fewer.threshold == more.threshold and every name: Text {
+    if fewer.declared.has(name) { more.declared.has(name) }
   }
 }
 
-spec fn fares_no_better(model: Model, fewer: Conditions, more: Conditions) -> Bool {
-  duty_on(model, fewer) == duty_on(model, more)
+pub proof fn loss_is_the_rise_in_duty(models: [Model], more: Conditions, fewer: Conditions) {
+  require has_no_more(fewer, more)
+  claim bill(models, more) + loss(models, more, fewer) == bill(models, fewer)
+  claim loss(models, more, fewer) >= 0
+
+  prove every model in models { fares_no_better(model, fewer, more) } by {
+    car_fares_no_better(model, fewer, more)
+  }
+}
+
+pub spec fn fares_no_better(model: Model, fewer: Conditions, more: Conditions) -> Bool {
+  0 <= duty_on(model, fewer) == duty_on(model, more)
     and (is_duty_free(model, more) or not is_duty_free(model, fewer))
 }
 
-proof fn car_fares_no_better(model: Model, fewer: Conditions, more: Conditions) {
-  require fewer.rates == more.rates and fewer.threshold == more.threshold
-  require every name: Text {
-    if fewer.declared.has(name) { more.declared.has(name) }
-  }
-
+pub proof fn car_fares_no_better(model: Model, fewer: Conditions, more: Conditions) {
+  require has_no_more(fewer, more)
   claim fares_no_better(model, fewer, more)
 
   prove every item in model.components { is_no_better(item, fewer, more) } by {
@@ -73,7 +91,7 @@ proof fn items_sum_their_parts(items: [Item], under: Conditions) {
 
 spec fn is_no_better(item: Item, fewer: Conditions, more: Conditions) -> Bool {
   value_of(item, fewer) == value_of(item, more)
-    and regional_value_of(item, fewer) <= regional_value_of(item, more) <= value_of(item, more)
+    and 0 <= regional_value_of(item, fewer) <= regional_value_of(item, more) <= value_of(item, more)
 }
 
 proof fn fewer_declarations_count_less(item: Item, fewer: Conditions, more: Conditions) {

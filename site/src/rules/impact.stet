@@ -37,7 +37,8 @@ pub fn fallen_assemblies(items: [Item], before: Conditions, after: Conditions) -
   falls
 }
 
-spec fn falls_in(item: Item, before: Conditions, after: Conditions) -> [(Text, Int, Int)] {
+// The name and the two shares of each assembly in an item that falls.
+pub spec fn falls_in(item: Item, before: Conditions, after: Conditions) -> [(Text, Int, Int)] {
   match item {
     :part(_) => []
     :assembly(name, items) => {

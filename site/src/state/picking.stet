@@ -1,16 +1,12 @@
 // The suppliers whose declarations the analyst is asking about.
+import ../rules/inquiry { Inquiry }
 import ./outlook
 
 pub var picked = List<Text>()
 
-// If none of them has a declaration to lose, the useful question is what getting one would win.
-pub live is_withdrawing = @picked.any(supplier => outlook.under.declared.has(supplier))
-
-pub live supposed = if @is_withdrawing {
-  outlook.under.without(@picked)
-} else {
-  outlook.under.including(@picked)
-}
+pub live asked = Inquiry(outlook.under, @picked)
+pub live is_withdrawing = @asked.is_withdrawing
+pub live supposed = @asked.supposed()
 
 pub live who = if @picked is [only] { only } else { "{@picked.size} suppliers" }
 pub live question = if @is_withdrawing { "Without {@who}" } else { "If {@who} declared" }

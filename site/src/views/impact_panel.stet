@@ -5,8 +5,8 @@ import ../rules/agreement { assembly_threshold }
 import ../rules/breakdown { bars }
 import ../rules/content { margin_of, qualifies }
 import ../rules/declarations { status_of }
-import ../rules/duty { duty_lost, monthly_duty }
-import ../rules/impact { Fall, fallen_assemblies, fallen_cars }
+import ../rules/duty { monthly_duty }
+import ../rules/impact { Fall }
 import ../rules/ledger { lines_of }
 import ../rules/money { to_euros }
 import ../rules/parts { Model }
@@ -17,16 +17,8 @@ import ../state/picking
 import ../wording { euros, points, short_euros, status_text }
 import ./spending { Stack }
 
-// Winning a declaration is losing one in reverse, so both are worked out as a fall.
-live better = if picking.is_withdrawing { outlook.under } else { picking.supposed }
-live worse = if picking.is_withdrawing { picking.supposed } else { outlook.under }
-
-live turned = fallen_cars(outlook.lineup, @better, @worse)
-
-live shaken = outlook.lineup.filter(model => {
-  qualifies(model, @better) == qualifies(model, @worse)
-    and not fallen_assemblies(model.components, @better, @worse).is_empty()
-})
+live turned = picking.asked.turned(outlook.lineup)
+live shaken = picking.asked.shaken(outlook.lineup)
 
 pub view ImpactPanel() {
   live is_abroad = picking.picked.all(name => not supplier_named(name).country.is_in_region)
@@ -97,11 +89,11 @@ view Imports() {
 
 view Total() {
   <div class="total">
-    <strong>{euros(duty_lost(outlook.lineup, @better, @worse))}</strong>
+    <strong>{euros(picking.asked.duty(outlook.lineup))}</strong>
     if picking.is_withdrawing { " of duty at stake a month" } else { " of duty saved a month" }
     if not @turned.is_empty() {
       <small>
-        "That's for the whole fleet. The brushed models have {euros(duty_lost(brushing.brushed, @better, @worse))} of it."
+        "That's for the whole fleet. The brushed models have {euros(picking.asked.duty(brushing.brushed))} of it."
       </small>
     }
   </div>
@@ -127,7 +119,7 @@ view Lists() {
 }
 
 view Car(model: Model, is_turned: Bool) {
-  live falls = fallen_assemblies(model.components, @better, @worse)
+  live falls = picking.asked.falls(model)
 
   <li>
     <button class="plain name" aria-label="Open {model.name}" on.click={inspecting.open(model)}>

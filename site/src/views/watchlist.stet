@@ -1,7 +1,7 @@
 // The declarations that need chasing: those that are about to end, and those that are missing.
 import ../data/suppliers { Supplier, filings }
 import ../rules/declarations { status_of }
-import ../rules/duty { duty_at_stake, duty_lost }
+import ../rules/duty { duty_at_stake, duty_saved }
 import ../state/outlook
 import ../state/picking
 import ../wording { short_euros, status_text }
@@ -36,7 +36,7 @@ view Group(title: Str, names: List<Text>, is_ending: Bool) {
       return "{short_euros(duty_at_stake(outlook.lineup, outlook.under, suppliers))} at stake"
     }
 
-    "{short_euros(duty_lost(outlook.lineup, outlook.under.including(suppliers), outlook.under))} to save"
+    "{short_euros(duty_saved(outlook.lineup, outlook.under, suppliers))} to save"
   }
 
   <div class="group" class.ending={is_ending}>
