@@ -48,3 +48,37 @@ pub fn status_of(declarations: [Declaration], supplier: Str, month: YearMonth) -
   longest = begun.max_by(filed => filed.last) else return :missing
   if month <= longest.last { :valid(longest.last) } else { :expired(longest.last) }
 }
+
+// Whether a supplier is declared, but by nothing that will still be valid some months from now.
+pub fn ends_within(
+  declarations: [Declaration],
+  supplier: Str,
+  month: YearMonth,
+  months: Int,
+) -> Bool {
+  claim result
+    == (is_declared(declarations, supplier, month) and every filed in declarations {
+      if filed.supplier == supplier and filed.first <= month {
+        count_of(filed.last) < count_of(month) + months
+      }
+    })
+
+  // No declaration lapses in that time without a warning.
+  claim every later: YearMonth {
+    if count_of(month) <= count_of(later) <= count_of(month) + months {
+      result
+        or is_declared(declarations, supplier, later)
+        or not is_declared(declarations, supplier, month)
+    }
+  }
+
+  status_of(declarations, supplier, month) is :valid(until) and month.months_until(until) < months
+}
+
+spec fn count_of(month: YearMonth) -> Int { Int(month.year) * 12 + month.month }
+
+spec fn is_declared(declarations: [Declaration], supplier: Str, month: YearMonth) -> Bool {
+  any filed in declarations {
+    filed.supplier == supplier and filed.first <= month and month <= filed.last
+  }
+}

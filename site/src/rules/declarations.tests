@@ -21,3 +21,9 @@ test "a supplier's status names the latest month that it has covered" {
   expect status_of(filed, "Ash", month(12)) == :expired(month(11))
   expect status_of(filed, "Cedar", month(6)) == :missing
 }
+
+test "a declaration is ending in its last three months, unless a longer one has begun" {
+  ending = YearMonth.through(month(1), month(12)).filter(at => ends_within(filed, "Ash", at, 3))
+  expect ending.map(at => Int(at.month)) == [4, 5, 6, 8, 9, 10, 11]
+  expect ends_within(filed, "Ash", month(10), 2) and not ends_within(filed, "Ash", month(10), 1)
+}

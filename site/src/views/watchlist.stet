@@ -1,6 +1,6 @@
 // The declarations that need chasing: those that are about to end, and those that are missing.
 import ../data/suppliers { Supplier, filings }
-import ../rules/declarations { status_of }
+import ../rules/declarations { ends_within, status_of }
 import ../rules/duty { duty_at_stake, duty_saved }
 import ../state/outlook
 import ../state/picking
@@ -12,10 +12,8 @@ const months_ahead = 3
 live regional = Supplier.all.filter(it => it.country.is_in_region).map(it => Text(it.label))
 live undeclared = @regional.filter(name => not outlook.under.declared.has(name))
 
-pub live ending_soon = @regional.filter(name => {
-  status_of(filings, name, outlook.month.date) is :valid(until)
-    and outlook.month.date.months_until(until) < months_ahead
-})
+pub live ending_soon =
+  @regional.filter(name => ends_within(filings, name, outlook.month.date, months_ahead))
 
 pub view Watchlist() {
   <section class="panel watchlist" aria-label="Declarations to chase">
