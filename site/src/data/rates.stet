@@ -29,3 +29,9 @@ test "no month is missing" {
   expect months.map(month => month.date)
     == months[0].date.through(YearMonth { year: 2026, month: 12 })
 }
+
+test "a rate is read to its last digit, and the euro is always worth one" {
+  expect months[1].quotes
+    == [10_000_000, 2_342_490, 400_015, 886_493, 11_849_141, 1_293_349, 61_451, 6626, 9_563_191]
+  expect months.all(month => month.quotes[Int(Currency.euro)] == 10_000_000)
+}
