@@ -9,6 +9,7 @@ import ../wording { euros, points, short_euros, short_month }
 import ./calculation { World, covered_until, region }
 import ./chart_panels { short, spending }
 import ./choices { Choices }
+import ./fleet_panels { tone }
 
 pub fn expect_impact(tab: BrowserTab, chosen: Choices) {
   expect tab.texts(css(".by-supplier .supplier:has(:checked) [aria-pressed=true]"))
@@ -120,9 +121,9 @@ pub fn expect_moves(tab: BrowserTab, chosen: Choices) {
   for at, model in lineup {
     lane = ".lane:nth-child({at + 1})"
     expect style(tab, "{lane} .dot") == place(world.margin(model))
-    if moving.has(model) {
-      expect style(tab, "{lane} .ghost-dot") == place(supposed.margin(model))
-    }
+    if not moving.has(model) { continue }
+    landing = supposed.margin(model)
+    expect style(tab, "{lane} .move.{tone(landing)} .ghost-dot") == place(landing)
   }
 }
 

@@ -65,7 +65,7 @@ test "the watchlist's groups open the impact of the month and the what-if on sho
 
 test "the first model to fail is looked for from where each currency's slider is" {
   set_time_limit(3m)
-  follow([:shift(:yen, 10), :shift(:zloty, -20), :brush(-20, 20), :shift(:won, 20), :month(3)])
+  follow([:shift(:yen, -15), :shift(:zloty, 20), :brush(-20, 20), :shift(:won, 20), :month(3)])
 }
 
 test "every month has the calculation's figures" {

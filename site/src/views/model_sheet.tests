@@ -71,3 +71,12 @@ test "a click on a lane opens its model, and a drag doesn't" {
   tab.press("escape")
   expect tab.count(css("dialog")) == 0
 }
+
+test "a click on the first or the last lane opens its model, though neither is brushed" {
+  tab = open_tab("/")
+  (lane, name) = each((0.5, "Avocet Electric"), (16.5, "Wren Electric"))
+  tab.point_at(css(".brush"), 20.0, lane * tab.bounding_box(css(".brush")).height / 17.0)
+  tab.pointer_down()
+  tab.pointer_up()
+  expect tab.texts(css("dialog h2")) == [name]
+}
