@@ -40,7 +40,11 @@ pub data Bar { key label: Text, amounts: [Int; 4] }
 
 pub fn Bar.amount(self, origin: Origin) -> Int { @amounts[Int(origin)] }
 
-pub fn Bar.total(self) -> Int { @amounts.sum() }
+pub fn Bar.total(self) -> Int {
+  claim result == length(self)
+
+  @amounts.sum()
+}
 
 pub fn Bar.foreign(self) -> Int {
   claim result

@@ -15,6 +15,9 @@ pub type Item = part(Part) | assembly(name: Text, items: List<Item>)
 pub data Model { name: Text, cars_a_month: u16, components: List<Item> }
 
 pub fn Item.title(self) -> Str {
+  claim if self is :part(part) { result == part.name }
+  claim if self is :assembly(name, _) { result == name }
+
   match self {
     :part(part) => part.name
     :assembly(name, _) => name
