@@ -38,23 +38,42 @@ The brief left these open, so they were decided here:
 These hold for every tree of parts, set of rates and list of declarations. A sum that's too large for 64 bits panics instead, which takes a car worth some €90 million, or a chart's bar of €9 billion.
 
 - A supplier counts as declared in just the months that its declarations cover, and each rate is the published one times its what-if, exactly (`scenario`).
-- A car's content and verdict follow rules 1 to 3 with no rounding. The margin that's worked out for showing is negative exactly when the car fails (`content`).
+- A declaration's status names the right month. A supplier that's declared now, and won't be in any one of the next three months, is found to be ending (`declarations`).
+- A car's content and verdict follow rules 1 to 3 with no rounding. Its margin is its share, rounded down to a hundredth of a point, less the threshold, and is negative exactly when it fails. The models are ranked by that margin (`content`, `ranking`).
 - A car's value is the sum of its parts' costs, once each. Losing declarations never makes a car qualify, and a car with none never does (`guarantees`).
-- Duty follows rule 5, and the duty at stake for any suppliers is exactly what the bill would rise by without them (`duty`, `guarantees`).
-- The cars, and the names of the assemblies, that are found to fall are just those that qualify before and not after (`impact`).
-- The lines behind the charts have each part once, and add up to the same value and regional value as the car's verdict used. A chart's bars add up to the lines that it's given (`ledger`, `breakdown`).
+- Duty follows rule 5. For any suppliers, the duty at stake is exactly what the bill would rise by without them, and the duty saved is exactly what it would fall by if they declared (`duty`, `guarantees`).
+- The impact panel's duty is that same change in the bill, and its cars are just those whose verdicts change. It withdraws declarations if any picked supplier has one, and its duty is then never less than that supplier's own stake (`inquiry`).
+- The assemblies that are found to fall are just those that qualify before and not after, with their shares under both (`impact`).
+- The lines behind the charts have each part once, with its cost, origin, component and number of cars, and add up to the same value and regional value as the car's verdict used (`ledger`).
+- A band has just the margins between its edges, and those beyond an end of the axis that it touches. A filter keeps just the lines that match it, except in its own chart. Each label has one bar, which adds up just its own lines, origin by origin (`band`, `breakdown`).
+- The move in a currency that's said to tip a car does tip it, and no smaller move from the starting point tips any car that was asked about. If none is named, no other whole percentage within ±20 does (`exchange`).
+
+**The proofs stop at the rules.** No claim says which models, month or conditions a view passes to them, or what it draws from the answer. They also take the agreement's percentages and its list of countries as they're written.
+
+## What the compiler checks
+
+These two stand behind the rule that no brush, filter or search changes a verdict.
+
+- The rules, the data, the conditions, the masthead, the timelines, the watchlist and a model's facts and tree can't read the brush or the filters (package.stet). The search is private to the supplier chart.
+- The five functions that change the month and the what-ifs can be reached only from the timelines, the currency panel and the masthead (app.stet). A new one would need a claim of its own.
+
+The lanes, the impact panel, the supplier chart and the currency panel have to read the brush, so for them that rule is only tested.
 
 ## What's only tested
 
-- All that's drawn, and that each view passes the rules the right models and conditions. So it's tested, and not proved, that filters leave the verdicts alone. The page tests read back figures, lists and the positions of marks, and compare them with answers that were worked out separately with exact fractions.
-- Which bar a line goes in, the filters, the order of lists, and the wording of numbers.
-- The currencies' effects and tipping points, the watchlist, the brush's gestures and the reading of the rates.
+`reference/` has a plain calculation of the rules, which shares only the data, its types and the wording of numbers with the page. The tests compare the page with it after each step of some fixed and some seeded random sessions, which cover all 24 months, what-ifs, brushes, filters, searches, picked suppliers and every model's sheet. They also compare the rules with it on generated cars. Those tests, and the views' own, are all that check these:
+
+- That each view passes the rules the right models and conditions, and shows their answers.
+- The agreement's percentages and countries, the currencies' effects, the shape of the parts tree, and the order of lists other than the lanes.
+- The lengths of bars, stems and columns, in a few fixed states only, and the brush's gestures.
+
+Other tests cover the wording of numbers, the reading of the rates, and what the page takes for granted about its data, such as that no supplier abroad has a declaration.
 
 Touch and screen readers haven't been tried.
 
 ## The code
 
-In site/src, `rules/` has the rules and their proofs, `data/` the made-up fleet, `state/` what the analyst has chosen, and `views/` the page.
+In site/src, `rules/` has the rules and their proofs, `data/` the made-up fleet, `state/` what the analyst has chosen, `views/` the page, and `reference/` the plain calculation. That must never call the rules, or one slip would change both.
 
 It uses Stet's look, data_table, tree_view, range_slider, dialog, tooltips and icons. It leaves out these parts:
 
