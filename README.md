@@ -38,7 +38,7 @@ The brief left these open, so they were decided here:
 These hold for every tree of parts, set of rates and list of declarations. A sum that's too large for 64 bits panics instead, which takes a car worth some €90 million, or a chart's bar of €9 billion.
 
 - A supplier counts as declared in just the months that its declarations cover, and each rate is the published one times its what-if, exactly (`scenario`).
-- A declaration's status names the right month. A supplier that's declared now, and won't be in any one of the next three months, is found to be ending (`declarations`).
+- A declaration's status names the right month. A supplier that's declared now, and won't be in some month of the period that's asked about, is found to be ending (`declarations`).
 - A car's content and verdict follow rules 1 to 3 with no rounding. Its margin is its share, rounded down to a hundredth of a point, less the threshold, and is negative exactly when it fails. The models are ranked by that margin (`content`, `ranking`).
 - A car's value is the sum of its parts' costs, once each. Losing declarations never makes a car qualify, and a car with none never does (`guarantees`).
 - Duty follows rule 5. For any suppliers, the duty at stake is exactly what the bill would rise by without them, and the duty saved is exactly what it would fall by if they declared (`duty`, `guarantees`).
