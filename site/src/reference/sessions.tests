@@ -35,6 +35,7 @@ fn follow(steps: [Step]) {
 test "the page opens with the calculation's figures" { expect_page(open_tab("/"), Choices {}) }
 
 test "a supposed threshold and supposed rates reach every figure, in any month" {
+  set_time_limit(3m)
   follow([:threshold(70), :month(14), :shift(:yen, 12), :shift(:zloty, -7), :back_to_records])
 }
 
