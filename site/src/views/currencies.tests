@@ -63,3 +63,10 @@ test "a model's sheet shows the currencies that tipped it, and what would tip it
   expect found[1] == "Krona −13.74 Qualifies at +4%"
   expect found[3..5] == ["Won −13.60 Qualifies at −6%", "Yen −0.26 –"]
 }
+
+test "the move that would sink a model isn't cut off on a tablet" {
+  tab = open_tab("/")
+  tab.resize(810, 1080)
+  expect tab.texts(css(".rates .tipping"))[1] == "Heron Van at +13%"
+  expect not tab.overflows_horizontally(css(".rates td"))
+}

@@ -80,3 +80,12 @@ test "a click on the first or the last lane opens its model, though neither is b
   tab.pointer_up()
   expect tab.texts(css("dialog h2")) == [name]
 }
+
+test "a part's supplier and an assembly's warning aren't cut off on a phone" {
+  tab = open_tab("/")
+  tab.resize(390, 2800)
+  tab.click("Vistula Cells")
+  tab.click("Open Avocet Hybrid")
+  expect tab.texts(css(".turn")) == ["Would fail at 39.07%"]
+  expect not tab.overflows_horizontally(css(".tree .what"))
+}
