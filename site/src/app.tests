@@ -1,6 +1,7 @@
 // The figures in the views' tests were worked out apart from this code. reference/ has such a
 // calculation, which is compared with the page in these states and in many others.
 import test_tabs { css, open_tab }
+import ./reference/sheet_panels { open_every_branch }
 
 with test_tabs
 
@@ -38,6 +39,30 @@ test "the page fits a phone, a tablet and a laptop" {
   expect not tab.overflows_horizontally(css(".scroller"))
   tab.click("Open Avocet Hybrid")
   expect not tab.overflows_horizontally(css("dialog"))
+}
+
+// A table's headings are left out, since on a phone they're squeezed out of sight on purpose.
+const text_holders = "td, dt, dd, li, p, h1, h2, h3, button, label, span, [role=treeitem]"
+
+test "no text is cut off, at any width" {
+  set_time_limit(3m)
+  tab = open_tab("/")
+
+  // The tree only draws the rows that are near the screen.
+  height = 4000
+  tab.resize(1440, height)
+  tab.click("All")
+  tab.click(css(".ending .all"))
+  tab.click("Open Avocet Hybrid")
+  open_every_branch(tab)
+
+  var too_narrow = List<Int>()
+  for width in 360..=1440 by 30 {
+    tab.resize(width, height)
+    if tab.overflows_horizontally(css(text_holders)) { too_narrow.push(width) }
+  }
+
+  expect too_narrow == []
 }
 
 test "no run of clicks and keys makes the page panic" {
