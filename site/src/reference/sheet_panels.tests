@@ -97,18 +97,18 @@ fn tree_rows(items: [Item], world: World, supposed: World, is_rolled_up: Bool) -
     match item {
       :part(part) => {
         (origin, cost) = (world.origin(part, is_rolled_up), euros(in_euros(world.cost(part))))
-        found.push("{part.name}{part.supplier} · {part.made_in.label} {origin} {cost}")
+        found.push("{part.name} {part.supplier} · {part.made_in.label} {origin} {cost}")
       }
       :assembly(name, inner) => {
         (now, then) = (world.worth(inner), supposed.worth(inner))
         verdict = match (now.reaches(60), then.reaches(60)) {
           (true, true) => "Qualifies"
-          (true, false) => "QualifiesWould fail at {percent(then.share())}"
-          (false, true) => "FailsWould qualify at {percent(then.share())}"
+          (true, false) => "Qualifies Would fail at {percent(then.share())}"
+          (false, true) => "Fails Would qualify at {percent(then.share())}"
           (false, false) => "Fails"
         }
 
-        found.push("{name}{verdict} {percent(now.share())} {euros(in_euros(now.value))}")
+        found.push("{name} {verdict} {percent(now.share())} {euros(in_euros(now.value))}")
         found += tree_rows(inner, world, supposed, is_rolled_up or now.reaches(60))
       }
     }

@@ -9,6 +9,8 @@ input { --primary: var(--brush); --ring: var(--brush); width: 7.5rem; min-height
 @media (min-width: 48rem) {
   .rates :global(table) { table-layout: fixed; }
   .rates :global(th:first-child) { width: 7rem; }
+  .rates :global(th:nth-child(2)) { width: 11.5rem; }
+  .rates :global(th:nth-child(3)), .rates :global(th:nth-child(5)) { width: 20%; }
   .rates :global(td), .rates :global(th) { height: 2rem; padding: 0 0.5rem; }
   .rates :global(td:nth-child(4)), .rates :global(th:nth-child(4)) { padding-left: 1.5rem; }
 }
@@ -17,6 +19,9 @@ input { --primary: var(--brush); --ring: var(--brush); width: 7.5rem; min-height
 .rise, .points, .shift span { flex: none; width: 3rem; text-align: right; }
 .shift input { flex: 1; }
 .moved span { color: var(--brush); font-weight: 700; }
+
+/* Two lines fit in a row, so a longer answer seldom moves the sliders. */
+.rates .tipping { display: block; line-height: 1.1; }
 
 svg { width: 7rem; height: 1.85rem; overflow: visible; }
 line { stroke: var(--border); }

@@ -27,7 +27,7 @@ const columns = [
   column("currency", "Currency", sortable: false),
   column("rate", "Rate since {short_month(months[0].date)}", has_data: false),
   column("effect", "Effect on margin", sortable: false),
-  column("tipping", "First to fail", has_data: false),
+  column("tipping", "First to fail", cell_class: "wrap", has_data: false),
   column("shift", "What if it moved", has_data: false),
 ]
 

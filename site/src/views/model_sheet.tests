@@ -89,3 +89,14 @@ test "a part's supplier and an assembly's warning aren't cut off on a phone" {
   expect tab.texts(css(".turn")) == ["Would fail at 39.07%"]
   expect not tab.overflows_horizontally(css(".tree .what"))
 }
+
+test "the tree's rows grow to hold their words, and the keys still reach the last of them" {
+  tab = open_tab("/")
+  tab.resize(360, 800)
+  tab.click("Avocet Hybrid")
+  tab.press_in(css("[role=tree]"), "end")
+  (tree, lines) = (tab.bounding_box(css(".tree")), tab.bounding_boxes(css(".tree .branch")))
+  for at in 1..lines.size { expect not lines[at].overlaps(lines[at - 1]) }
+  last = tab.bounding_box(css(".tree strong", text: "Electric drive"))
+  expect tree.y <= last.y and last.y + last.height <= tree.y + tree.height
+}

@@ -1,8 +1,12 @@
 .tree { flex: 1 1 0; min-height: 26rem; overflow: auto; font-size: 0.85rem; }
 
+/* A row grows when its words wrap. */
+.tree :global([role="treeitem"]) { height: auto; min-height: 1.75rem; }
+@media (pointer: coarse) { .tree :global([role="treeitem"]) { min-height: 2.5rem; } }
+
 .branch { display: grid; flex: 1; grid-template-columns: minmax(0, 1fr) 8rem 3.6rem; align-items: center; gap: 0.5rem; }
-.what { overflow: hidden; text-overflow: ellipsis; white-space: nowrap; }
-.what small { margin-left: 0.5rem; color: var(--muted-foreground); font-size: 0.75rem; }
+.what { display: flex; flex-wrap: wrap; align-items: baseline; gap: 0 0.5rem; padding-block: 0.15rem; line-height: 1.2; white-space: normal; }
+.what small { color: var(--muted-foreground); font-size: 0.75rem; }
 .what .verdict { color: var(--tone-text); }
 .what .turn { padding: 0.1rem 0.35rem; border-radius: 4px; background: var(--brush-soft); color: var(--foreground); }
 .how { display: flex; align-items: center; gap: 0.4rem; }
