@@ -70,3 +70,23 @@ test "the move that would sink a model isn't cut off on a tablet" {
   expect tab.texts(css(".rates .tipping"))[1] == "Heron Van at +13%"
   expect not tab.overflows_horizontally(css(".rates td"))
 }
+
+test "every model that the nearest move would sink is named" {
+  tab = open_tab("/")
+  expect tab.texts(css(".rates .tipping"))[3]
+    == "Merlin Electric, Avocet Hybrid and Dunlin Hybrid at −2%"
+
+  // Curlew Electric has the greater margin, but the złoty sinks it first, at about −5.3%.
+  tab.type("Threshold", "76")
+  expect tab.texts(css(".rates .tipping"))[0] == "Dunlin Hybrid and Curlew Electric at −6%"
+}
+
+test "a rise and a fall that are as near as each other are both named" {
+  tab = open_tab("/")
+  tab.type("Month", "10")
+  tab.type("Threshold", "72")
+  expect tab.texts(css(".rates .tipping"))[3]
+    == "Merlin and Dunlin Electric at −14%; Merlin at +14%"
+  tab.click("Merlin")
+  expect tab.texts(css(".model-currencies .tipping")).has("Fails at −14% or +14%")
+}
