@@ -71,6 +71,15 @@ pub fn first_to_tip(
     }
   }
 
+  // No car that's tipped by as small a move, either way, goes unnamed.
+  claim every shift: Shift {
+    every model in models {
+      if 0 < (shift - from).abs() <= safe and tips(model, currency, under, month, shift) {
+        result == Tipping { model: model.name, shift }
+      }
+    }
+  }
+
   verdicts = models.map(model => qualifies(model, under))
   for distance in 1..2 * max_shift + 1 {
     invariant every tried: Shift {
