@@ -46,7 +46,7 @@ These hold for every tree of parts, set of rates and list of declarations. A sum
 - The assemblies that are found to fall are just those that qualify before and not after, with their shares under both (`impact`).
 - The lines behind the charts have each part once, with its cost, origin, component and number of cars, and add up to the same value and regional value as the car's verdict used (`ledger`).
 - A band has just the margins between its edges, and those beyond an end of the axis that it touches. A filter keeps just the lines that match it, except in its own chart. Each label has one bar, which adds up just its own lines, origin by origin (`band`, `breakdown`).
-- The move in a currency that's said to tip a car does tip it, and no smaller move from the starting point tips any car that was asked about. If none is named, no other whole percentage within ±20 does (`exchange`).
+- Among whole percentages within ±20, the move in a currency that's named is the smallest that tips any car that was asked about. It's named with just the cars that it tips, and if a rise and a fall are as small, both are named. If none is named, none tips a car (`exchange`).
 
 **The proofs stop at the rules.** No claim says which models, month or conditions a view passes to them, or what it draws from the answer. They also take the agreement's percentages and its list of countries as they're written.
 

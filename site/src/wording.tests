@@ -36,3 +36,6 @@ test "a short sum is the nearest thousand, or the nearest tenth of a million" (a
     expect text == "{amount}"
   }
 }
+
+expect in_a_list(["Wren"]) == "Wren" and in_a_list(["Wren", "Dunlin"]) == "Wren and Dunlin"
+expect in_a_list(["Wren", "Dunlin", "Plover"]) == "Wren, Dunlin and Plover"

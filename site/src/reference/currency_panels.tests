@@ -4,7 +4,7 @@ import ../data/rates { months }
 import ../rules/money { Currency }
 import ../rules/parts { Model }
 import ../views/reading { rows }
-import ../wording { change, signed }
+import ../wording { change, in_a_list, signed }
 import ./choices { Choices }
 
 const moving = Currency.all.filter(currency => currency != :euro)
@@ -15,12 +15,13 @@ pub fn expect_currencies(tab: BrowserTab, chosen: Choices) {
   expected = moving.map(currency => {
     rise = F64(world.rates[Int(currency)]) / F64(months[0].quotes[Int(currency)]) - 100.0
     effect = brushed.sum(model => world.effect(currency, model)) / F64(max(1, brushed.size))
-    first = tipping(chosen, currency, free).map(((name, shift)) => "{name} at {signed(shift)}%")
+    first = tipping(chosen, currency, free)
+      .map(((names, shift)) => "{in_a_list(names)} at {signed(shift)}%")
     [
       Text(currency.code),
       "{change(rise, places: 1)}%",
       change(effect),
-      first else "None within ±20%",
+      if first.is_empty() { "None within ±20%" } else { first.join("; ") },
       "{signed(chosen.shifts[Int(currency)])}%",
     ].join(" ")
   })
@@ -34,26 +35,25 @@ pub fn expect_model_currencies(tab: BrowserTab, chosen: Choices, model: Model) {
   world = chosen.world()
   verb = if world.is_free(model) { "Fails" } else { "Qualifies" }
   expected = moving.sorted_by(currency => world.effect(currency, model)).map(currency => {
-    first = tipping(chosen, currency, [model]).map(((_, shift)) => "{verb} at {signed(shift)}%")
-    "{currency.label} {change(world.effect(currency, model))} {first else "–"}"
+    moves = tipping(chosen, currency, [model]).map(((_, shift)) => "{signed(shift)}%")
+    first = if moves.is_empty() { "–" } else { "{verb} at {moves.join(" or ")}" }
+    "{currency.label} {change(world.effect(currency, model))} {first}"
   })
 
   list = ".model-currencies"
   expect rows(tab, ["{list} .label", "{list} .points", "{list} .tipping"]) == expected
 }
 
-// Lists every place on the slider that changes a verdict, and takes the one nearest to its thumb.
-// If two are as near, it takes the higher.
-fn tipping(chosen: Choices, currency: Currency, models: [Model]) -> (Text, Int)? {
-  world = chosen.world()
-  verdicts = models.map(model => world.is_free(model))
-  var found = List<(Text, Int)>()
+// Lists every place on the slider that changes a verdict, and keeps those nearest to its thumb.
+fn tipping(chosen: Choices, currency: Currency, models: [Model]) -> List<(List<Text>, Int)> {
+  (world, thumb) = (chosen.world(), chosen.shifts[Int(currency)])
+  var found = List<(List<Text>, Int)>()
   for shift in -20..=20 {
     moved = world.with_rate(currency, chosen.month, shift)
-    for at, model in models {
-      if moved.is_free(model) != verdicts[at] { found.push((model.name, shift)) }
-    }
+    tipped = models.filter(model => moved.is_free(model) != world.is_free(model))
+    if not tipped.is_empty() { found.push((tipped.map(model => model.name), shift)) }
   }
 
-  found.min_by(((_, shift)) => ((shift - chosen.shifts[Int(currency)]).abs(), -shift))
+  nearest = found.map(((_, shift)) => (shift - thumb).abs()).min()
+  found.filter(((_, shift)) => (shift - thumb).abs() == nearest)
 }

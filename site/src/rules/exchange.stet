@@ -34,8 +34,8 @@ fn exact_share(model: Model, under: Conditions) -> F64 {
   if whole.total == 0 { 0.0 } else { F64(whole.regional) * 100.0 / F64(whole.total) }
 }
 
-// A model whose verdict changes when a currency is shifted this far from its month's rate.
-pub data Tipping { model: Text, shift: Shift }
+// The models whose verdicts change when a currency is shifted this far from its month's rate.
+pub data Tipping { shift: Shift, models: List<Text> }
 
 spec fn tips(
   model: Model,
@@ -47,40 +47,41 @@ spec fn tips(
   is_duty_free(model, repriced(under, currency, month, shift)) != is_duty_free(model, under)
 }
 
-// The shift nearest to `from` that changes any of these models' verdicts. Every shift is tried,
-// since a currency can help one assembly while it harms another.
+// The shift nearest to `from` that changes any of these models' verdicts, or a fall and then a rise
+// if they're as near. Every shift is tried, since a currency can help one assembly while it harms
+// another.
 pub fn first_to_tip(
   models: [Model],
   currency: Currency,
   under: Conditions,
   month: Month,
   from: Shift,
-) -> Tipping? {
-  // The move that's named does tip the model that's named.
-  claim if result is some(found) {
-    any model in models {
-      model.name == found.model and tips(model, currency, under, month, found.shift)
-    }
+) -> List<Tipping> {
+  // A move that's named comes with just the models that it tips, and there's at least one.
+  claim every found in result {
+    found.models.size > 0
+      and found.models
+        == models.filter(it => tips(it, currency, under, month, found.shift)).map(it => it.name)
   }
 
-  // No smaller move tips any of them, and if none is named, no move at all does.
-  spec safe = if result is some(found) { (found.shift - from).abs() } else { 2 * max_shift + 1 }
-  claim every shift: Shift {
-    if 0 < (shift - from).abs() < safe {
-      every model in models { not tips(model, currency, under, month, shift) }
-    }
-  }
-
-  // No car that's tipped by as small a move, either way, goes unnamed.
-  claim every shift: Shift {
-    every model in models {
-      if 0 < (shift - from).abs() <= safe and tips(model, currency, under, month, shift) {
-        result == Tipping { model: model.name, shift }
+  // No smaller move tips any of them.
+  claim every found in result {
+    every shift: Shift {
+      if 0 < (shift - from).abs() < (found.shift - from).abs() {
+        every model in models { not tips(model, currency, under, month, shift) }
       }
     }
   }
 
-  verdicts = models.map(model => qualifies(model, under))
+  // A move that tips one is only left out if a smaller one is named.
+  claim every shift: Shift {
+    if shift != from and any model in models { tips(model, currency, under, month, shift) } {
+      any found in result {
+        found.shift == shift or (found.shift - from).abs() < (shift - from).abs()
+      }
+    }
+  }
+
   for distance in 1..2 * max_shift + 1 {
     invariant every tried: Shift {
       if 0 < (tried - from).abs() < distance {
@@ -88,23 +89,48 @@ pub fn first_to_tip(
       }
     }
 
-    candidates = [from + distance, from - distance]
-    for side, candidate in candidates {
-      invariant every tried: Shift {
-        if candidates[..side].has(tried) {
-          every model in models { not tips(model, currency, under, month, tried) }
-        }
-      }
-
-      shift = Shift.of(candidate) else continue
-      moved = repriced(under, currency, month, shift)
-      for at, model in models {
-        invariant every done in models[..at] { not tips(done, currency, under, month, shift) }
-
-        if qualifies(model, moved) != verdicts[at] { return Tipping { model: model.name, shift } }
-      }
+    var nearest = List<Tipping>()
+    if tipping_at(models, currency, under, month, from - distance) is some(fall) {
+      nearest.push(fall)
     }
+
+    if tipping_at(models, currency, under, month, from + distance) is some(rise) {
+      nearest.push(rise)
+    }
+
+    if not nearest.is_empty() { return nearest }
   }
 
-  none
+  []
+}
+
+// This is none if the move tips no model, or is beyond the slider's ends.
+fn tipping_at(
+  models: [Model],
+  currency: Currency,
+  under: Conditions,
+  month: Month,
+  move: Int,
+) -> Tipping? {
+  claim (result is not none)
+    == (Shift.of(move) is some(shift)
+      and any it in models { tips(it, currency, under, month, shift) })
+  claim if result is some(found) {
+    found.shift == move
+      and found.models.size > 0
+      and found.models
+        == models.filter(it => tips(it, currency, under, month, found.shift)).map(it => it.name)
+  }
+
+  shift = try Shift.of(move)
+  moved = repriced(under, currency, month, shift)
+  var tipped = List<Text>()
+  for at, model in models {
+    invariant tipped
+      == models[..at].filter(it => tips(it, currency, under, month, shift)).map(it => it.name)
+
+    if qualifies(model, moved) != qualifies(model, under) { tipped.push(model.name) }
+  }
+
+  if tipped.is_empty() { none } else { Tipping { shift, models: tipped } }
 }

@@ -9,7 +9,7 @@ import ../rules/parts { Model }
 import ../rules/scenario { max_shift }
 import ../state/brushing
 import ../state/outlook
-import ../wording { change, short_month, signed }
+import ../wording { change, in_a_list, short_month, signed }
 
 pub data Row { currency: Currency, effect: F64 }
 pub Row is fields.Fields
@@ -111,10 +111,10 @@ view FirstToFail(currency: Currency, models: List<Model>) {
     first_to_tip(models, currency, outlook.under, outlook.month, outlook.shift_of(currency))
 
   <span class="tipping">
-    if @found is some(it) {
-      "{it.model} at {signed(it.shift)}%"
-    } else {
+    if @found.is_empty() {
       <span class="muted">"None within ±{max_shift}%"</span>
+    } else {
+      {@found.map(it => "{in_a_list(it.models)} at {signed(it.shift)}%").join("; ")}
     }
   </span>
 }
@@ -154,11 +154,12 @@ pub view ModelCurrencies(model: Model) {
           outlook.month,
           outlook.shift_of(row.currency),
         )
+        moves = found.map(it => "{signed(it.shift)}%").join(" or ")
         <li>
           <span class="label">{row.currency.label}</span>
           <Effect points={row.effect} largest={largest_effect(@rows)}/>
           <span class="tipping muted">
-            if found is some(it) { "{@verb} at {signed(it.shift)}%" } else { "–" }
+            if found.is_empty() { "–" } else { "{@verb} at {moves}" }
           </span>
         </li>
       }

@@ -11,8 +11,10 @@ test "each currency has its move, its effect on the brushed models and the first
   tab = open_tab("/")
   expect listed(tab)[..2]
     == ["PLN −9.5% −0.39 Heron Van at −2%", "CZK −0.9% +0.01 Heron Van at +13%"]
-  expect listed(tab)[3..5]
-    == ["GBP +1.4% 0.00 Merlin Electric at −2%", "CNY +11.5% +0.01 Merlin Electric at +5%"]
+  expect listed(tab)[3..5] == [
+    "GBP +1.4% 0.00 Merlin Electric, Avocet Hybrid and Dunlin Hybrid at −2%",
+    "CNY +11.5% +0.01 Merlin Electric and Curlew Electric at +5%",
+  ]
   expect listed(tab)[6..]
     == ["KRW +5.7% −0.13 Plover Hybrid at +3%", "USD +3.1% −0.06 Heron Van at +2%"]
   expect style(tab, ".rates tbody tr:nth-child(6) .failing .scale span") == "width: 50%;"
