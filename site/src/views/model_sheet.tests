@@ -100,3 +100,9 @@ test "the tree's rows grow to hold their words, and the keys still reach the las
   last = tab.bounding_box(css(".tree strong", text: "Electric drive"))
   expect tree.y <= last.y and last.y + last.height <= tree.y + tree.height
 }
+
+test "a part's row says what it's billed in, without a pointer to hover over it" {
+  tab = open_tab("/")
+  tab.click("Plover")
+  expect tab.has_text(css(".tree .part", showing: "Steering rack"), "90,614 JPY")
+}

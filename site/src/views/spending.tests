@@ -1,4 +1,4 @@
-import test_tabs { BrowserTab, css, open_tab }
+import test_tabs { BrowserTab, css, open_tab, role, wait }
 import ./reading { headline_figures, margins, rows, style }
 
 with test_tabs
@@ -56,4 +56,11 @@ test "an empty brush says what to do" {
   tab = open_tab("/")
   tab.type("Least margin", "2")
   expect tab.is_visible("No model is under the brush. Widen it to see some parts.")
+}
+
+test "the keyboard can read how a bar is split" {
+  tab = open_tab("/")
+  tab.press_in(css(".by-country .bar-row:nth-child(2)"), "tab")
+  wait(1s)
+  expect tab.texts(role(:tooltip)) == ["Undeclared €8.3m · Rolled up €610k · Declared €18.2m"]
 }

@@ -1,4 +1,4 @@
-import test_tabs { BrowserTab, css, open_tab }
+import test_tabs { BrowserTab, css, open_tab, role, wait }
 import ./reading { rows, style }
 
 with test_tabs
@@ -65,4 +65,16 @@ test "a click picks one supplier, and a tick adds another" {
   tab.click("Include Saale Steel")
   tab.click("Odra Seating")
   expect tab.count(picked) == 0
+}
+
+test "the keyboard and the pointer can each read how a supplier's bar is split" {
+  tab = open_tab("/")
+  if each(false, true) {
+    tab.press_in("Include Odra Seating", "tab")
+  } else {
+    tab.point_at(css(".by-supplier tbody tr:nth-child(3)"), 170.0, 10.0)
+  }
+
+  wait(1s)
+  expect tab.texts(role(:tooltip)) == ["Rolled up €2.6m · Declared €7.7m"]
 }
