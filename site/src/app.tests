@@ -65,6 +65,17 @@ test "no text is cut off, at any width" {
   expect too_narrow == []
 }
 
+// A timeline's slider shows each column's figure, and the terms explain an assembly's share.
+const told_elsewhere = ".month, .impact .assembly"
+
+test "every tooltip is on something that the keyboard can reach" {
+  tab = open_tab("/")
+  tab.click(each("Vistula Cells", "Kitano Precision"))
+  tab.click(css(".lane .name", text: "Plover"))
+  expect tab.count(css("[data-tip]")) > 0
+  expect tab.count(css("[data-tip]:not(button, [tabindex='0'], {told_elsewhere})")) == 0
+}
+
 test "no run of clicks and keys makes the page panic" {
   set_time_limit(2m)
   open_tab("/").run_random_steps(80)
