@@ -102,6 +102,9 @@ main { max-width: 110rem; margin-inline: auto; padding: 0.4rem var(--page-gutter
 button.name { min-height: 0; font-size: inherit; text-align: left; white-space: nowrap; }
 button.name:hover { text-decoration: underline; }
 
+/* A row's tooltip lies over the next row, which still has to take clicks. */
+.tip { pointer-events: none; }
+
 .nothing { margin: auto; padding: 1.5rem; color: var(--muted-foreground); text-align: center; }
 
 @media (prefers-reduced-motion: reduce) {

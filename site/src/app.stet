@@ -37,6 +37,6 @@ view Page() {
       <Terms/>
     </main>
     if inspecting.opened is some(model) { <ModelSheet key={model.name} model={model}/> }
-    <Tooltips/>
+    <Tooltips popup_class="tip"/>
   </div>
 }

@@ -97,7 +97,8 @@ fn tree_rows(items: [Item], world: World, supposed: World, is_rolled_up: Bool) -
     match item {
       :part(part) => {
         (origin, cost) = (world.origin(part, is_rolled_up), euros(in_euros(world.cost(part))))
-        found.push("{part.name} {part.supplier} · {part.made_in.label} {origin} {cost}")
+        price = "{part.price.with_commas()} {part.currency.code}"
+        found.push("{part.name} {part.supplier} · {part.made_in.label} · {price} {origin} {cost}")
       }
       :assembly(name, inner) => {
         (now, then) = (world.worth(inner), supposed.worth(inner))

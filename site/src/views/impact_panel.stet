@@ -15,7 +15,7 @@ import ../state/inspecting
 import ../state/outlook
 import ../state/picking
 import ../wording { euros, points, short_euros, status_text }
-import ./spending { Stack }
+import ./spending { Stack, split_of }
 
 live turned = picking.asked.turned(outlook.lineup)
 live shaken = picking.asked.shaken(outlook.lineup)
@@ -78,7 +78,7 @@ view Imports() {
   <h3>"Where these parts go, in a month of the whole fleet"</h3>
   <ul>
     for bar in @supplied {
-      <li class="import">
+      <li class="import" tabindex="0" data-tip={split_of(bar)}>
         <span class="name">{bar.label}</span>
         <Stack bar={bar} longest={@longest}/>
         <span class="duty">{short_euros(to_euros(bar.total()))}</span>

@@ -74,12 +74,13 @@ view AssemblyRow(name: Str, items: List<Item>) {
 
 view PartRow(line: Line) {
   part = line.part
+  price = "{part.price.with_commas()} {part.currency.code}"
 
   <span class="branch part">
-    <span class="what">{part.name} <small>"{part.supplier} · {part.made_in.label}"</small></span>
-    <span class="how"><span class="swatch {line.origin.name}"></span>{line.origin.label}</span>
-    <span class="cost" data-tip="Billed as {part.price.with_commas()} {part.currency.code}">
-      {euros(to_euros(line.cost))}
+    <span class="what">
+      {part.name} <small>"{part.supplier} · {part.made_in.label} · {price}"</small>
     </span>
+    <span class="how"><span class="swatch {line.origin.name}"></span>{line.origin.label}</span>
+    <span class="cost">{euros(to_euros(line.cost))}</span>
   </span>
 }

@@ -24,6 +24,7 @@ pub view Spending(facet: Facet, title: Str) {
         <button
           class="plain bar-row"
           aria-pressed={filtering.filters.has(filter)}
+          data-tip={split_of(bar)}
           on.click={filtering.toggle(filter)}
         >
           <span class="label">{bar.label}</span>
@@ -36,6 +37,14 @@ pub view Spending(facet: Facet, title: Str) {
   </section>
 }
 
+// A bar's pieces in figures, for the tooltip of its row.
+pub fn split_of(bar: Bar) -> Text {
+  Origin.all
+    .filter(origin => bar.amount(origin) > 0)
+    .map(origin => "{origin.label} {short_euros(to_euros(bar.amount(origin)))}")
+    .join(" · ")
+}
+
 pub view Stack(bar: Bar, longest: Int) {
   <span class="stack-bar">
     for origin in Origin.all {
@@ -44,7 +53,6 @@ pub view Stack(bar: Bar, longest: Int) {
       <span
         class="swatch {origin.name}"
         style.width="{(F64(amount) * 100.0 / F64(longest)).round_to(1)}%"
-        data-tip="{origin.label}: {short_euros(to_euros(amount))}"
       ></span>
     }
   </span>

@@ -11,7 +11,7 @@ import ../state/filtering
 import ../state/outlook
 import ../state/picking
 import ../wording { short_euros }
-import ./spending { NothingToShow, Stack }
+import ./spending { NothingToShow, Stack, split_of }
 
 pub data Row { name: Text, spend: Int, stake: Int, amounts: [Int; 4] }
 pub Row is fields.Fields
@@ -60,10 +60,11 @@ pub view SupplierChart() {
         class="scroller"
       >
         view cell(row, field) {
+          bar = Bar { label: row.name, amounts: row.amounts }
           match field {
-            "name" => <Name name={row.name}/>
+            "name" => <Name name={row.name} tip={split_of(bar)}/>
             "spend" => <span class="spend">
-              <Stack bar={Bar { label: row.name, amounts: row.amounts }} longest={@longest}/>
+              <Stack bar={bar} longest={@longest}/>
               <span class="total">{short_euros(row.spend)}</span>
             </span>
             else => <Stake row={row}/>
@@ -83,7 +84,7 @@ view Together(names: List<Text>) {
   </p>
 }
 
-view Name(name: Str) {
+view Name(name: Str, tip: Str) {
   live is_picked = picking.picked.has(name)
 
   <span class="supplier">
@@ -93,7 +94,12 @@ view Name(name: Str) {
       checked={@is_picked}
       on.change={picking.include(name, checked)}
     />
-    <button class="plain label" aria-pressed={@is_picked} on.click={picking.pick_only(name)}>
+    <button
+      class="plain label"
+      aria-pressed={@is_picked}
+      data-tip={tip}
+      on.click={picking.pick_only(name)}
+    >
       {name}
     </button>
   </span>

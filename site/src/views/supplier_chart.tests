@@ -78,3 +78,14 @@ test "the keyboard and the pointer can each read how a supplier's bar is split" 
   wait(1s)
   expect tab.texts(role(:tooltip)) == ["Rolled up €2.6m · Declared €7.7m"]
 }
+
+test "a supplier can be clicked through the tooltip of the one above" {
+  tab = open_tab("/")
+  tab.hover("Odra Seating")
+  wait(1s)
+  expect tab.bounding_box(role(:tooltip)).overlaps(tab.bounding_box("Sázava Gears"))
+  tab.point_at("Sázava Gears", 40.0, 12.0)
+  tab.pointer_down()
+  tab.pointer_up()
+  expect tab.is_visible("Without Sázava Gears")
+}
