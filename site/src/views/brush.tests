@@ -1,4 +1,4 @@
-import test_tabs { BrowserTab, css, open_tab }
+import test_tabs { BrowserTab, css, open_blank_tab, open_tab }
 
 with test_tabs
 
@@ -56,4 +56,26 @@ test "the slider and the presets move the brush too" {
   expect summary(tab) == "6 of 17 models, −20 to 0"
   tab.click("All")
   expect summary(tab) == "17 of 17 models" and tab.count(css(".band")) == 0
+}
+
+fn open_phone() -> BrowserTab {
+  tab = open_blank_tab()
+  tab.add_touch_screen()
+  tab.resize(390, 800)
+  tab.visit("/")
+  tab
+}
+
+// The finger is on Plover's lane.
+fn slide_finger(tab: BrowserTab, from: F64, to: F64) {
+  tab.finger_down(css(".brush"), from, 130.0)
+  tab.finger_move(css(".brush"), to, 130.0)
+  tab.finger_up()
+}
+
+test "a tap that slips a little opens its model, and leaves the brush alone" {
+  tab = open_phone()
+  slide_finger(tab, 100.0, 106.0)
+  expect summary(tab) == "7 of 17 models, −3 to +3"
+  expect tab.texts(css("dialog h2")) == ["Plover"]
 }
