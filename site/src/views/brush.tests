@@ -79,3 +79,29 @@ test "a tap that slips a little opens its model, and leaves the brush alone" {
   expect summary(tab) == "7 of 17 models, −3 to +3"
   expect tab.texts(css("dialog h2")) == ["Plover"]
 }
+
+// Phones allow a tap some 8 to 10 pixels.
+test "a finger taps if it slips under 10 pixels either way, and otherwise drags" {
+  set_time_limit(2m)
+  tab = open_phone()
+
+  // These are outside the band, on its edge, and inside it.
+  from = each(30.0, 66.0, 78.0)
+  for slip in [-9.0, -5.0, 0.0, 5.0, 9.0] {
+    slide_finger(tab, from, from + slip)
+    expect summary(tab) == "7 of 17 models, −3 to +3"
+    expect tab.texts(css("dialog h2")) == ["Plover"]
+    tab.tap("Close")
+  }
+
+  slide_finger(tab, from, from - 11.0)
+  expect summary(tab) != "7 of 17 models, −3 to +3" and tab.count(css("dialog")) == 0
+}
+
+test "a finger that scrolls the page over the lanes leaves the brush alone" {
+  tab = open_phone()
+  tab.finger_down(css(".brush"), 30.0, 130.0)
+  tab.finger_move(css(".brush"), 50.0, 30.0)
+  tab.finger_up()
+  expect summary(tab) == "7 of 17 models, −3 to +3" and tab.count(css("dialog")) == 0
+}
