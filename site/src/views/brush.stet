@@ -5,8 +5,10 @@ import ../state/brushing { BrushSlider, nearest }
 import ../state/outlook
 import ../wording { signed }
 
-// A press that wanders fewer pixels than this is still a click.
-const slack = 4.0
+// A press that wanders fewer pixels than this is still a click. A mouse is the steadiest.
+fn slack(event: PointerEvent) -> F64 {
+  if event.touch or event.pen { 10.0 } else { 4.0 }
+}
 
 data Drag { pointer: Int, grip: Grip, start_x: F64, before: Band }
 
@@ -24,7 +26,7 @@ pub view Brush(on.tap: F64) {
   fn move(event: PointerEvent) {
     held = copy (@drag else return)
     if held.pointer != event.id { return }
-    if not @has_moved and (event.x - held.start_x).abs() < slack { return }
+    if not @has_moved and (event.x - held.start_x).abs() < slack(event) { return }
     @has_moved = true
     brushing.set(held.grip.dragged(spot_at(event.x / event.width)))
   }
