@@ -4,9 +4,14 @@ stet 56 sha384:658c0ceddce032c2ec93ad0d6c2df790ca35b82e3f3ce2910de0543e517042ed5
 limits site
   may connect to self
 
-  // No verdict can depend on the brush or the filters. The rules, the data and the conditions can't
-  // read them, and nor can the masthead, the timelines, the watchlist or a model's facts and tree.
+  // The rules, the data and the conditions can't read the brush or the filters, and nor can the
+  // masthead, the timelines, the watchlist or a model's sheet.
   only site/src/state/filtering, site/src/views/brush, site/src/views/currencies, site/src/views/impact_panel, site/src/views/margins, site/src/views/spending, site/src/views/supplier_chart may use site/src/state/brushing.stet
   only site/src/views/spending, site/src/views/supplier_chart may use site/src/state/filtering.stet
+
+  // Those lines only limit direct use, so the views that they list mustn't be called from there either.
+  only site/src/app may use site/src/views/currencies.stet, site/src/views/impact_panel.stet, site/src/views/margins.stet, site/src/views/supplier_chart.stet
+  only site/src/app, site/src/views/impact_panel, site/src/views/supplier_chart may use site/src/views/spending.stet
+  only site/src/views/margins may use site/src/views/brush.stet
 
 ui site/

@@ -12,7 +12,7 @@ import ../state/inspecting
 import ../state/outlook
 import ../state/picking
 import ../wording { euros, month_name, percent, points, what_if_text }
-import ./currencies { ModelCurrencies }
+import ./currency_effects { ModelCurrencies }
 import ./parts_tree { PartsTree }
 import ./timeline { MarginTimeline }
 
