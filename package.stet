@@ -14,4 +14,7 @@ limits site
   only site/src/app, site/src/views/impact_panel, site/src/views/supplier_chart may use site/src/views/spending.stet
   only site/src/views/margins may use site/src/views/brush.stet
 
+  // Any module may read the conditions, but only these three may change them, even by a new function.
+  only site/src/views/masthead, site/src/views/timeline, site/src/views/what_ifs may use site/src/state/outlook.stet except site/src/state/outlook.under, site/src/state/outlook.lineup, site/src/state/outlook.month, site/src/state/outlook.month_index, site/src/state/outlook.what_if, site/src/state/outlook.is_supposing, site/src/state/outlook.shift_of
+
 ui site/

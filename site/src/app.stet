@@ -12,12 +12,13 @@ import ./views/supplier_chart { SupplierChart }
 import ./views/terms { Terms }
 import ./views/timeline { DutyTimeline, MarginTimeline }
 import ./views/watchlist { Watchlist }
+import ./views/what_ifs { ShiftSlider, ThresholdSlider }
 
 // Only their own controls change the month and the what-ifs, so no brush, filter or search can.
 claim never uses outlook.show_month except [DutyTimeline, MarginTimeline]
 claim never uses outlook.toggle_play except [DutyTimeline]
-claim never uses outlook.set_shift except [Currencies]
-claim never uses outlook.set_threshold except [Currencies]
+claim never uses outlook.set_shift except [ShiftSlider]
+claim never uses outlook.set_threshold except [ThresholdSlider]
 claim never uses outlook.reset_what_if except [Masthead]
 
 view Page() {

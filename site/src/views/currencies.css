@@ -1,6 +1,4 @@
 header { display: flex; flex-wrap: wrap; align-items: start; justify-content: space-between; gap: 0.4rem 1rem; }
-.threshold { display: flex; align-items: center; gap: 0.5rem; font-size: 0.85rem; font-weight: 400; }
-input { --primary: var(--brush); --ring: var(--brush); width: 7.5rem; min-height: 0; height: 1.3rem; margin: 0; }
 
 .rates { margin-inline: -0.5rem; border: 0; font-size: 0.85rem; }
 .rates :global(tr) { --row-background: var(--card); height: auto; }
@@ -15,10 +13,8 @@ input { --primary: var(--brush); --ring: var(--brush); width: 7.5rem; min-height
   .rates :global(td:nth-child(4)), .rates :global(th:nth-child(4)) { padding-left: 1.5rem; }
 }
 
-.trend, .shift { display: flex; align-items: center; gap: 0.4rem; }
-.rise, .shift span { flex: none; width: 3rem; text-align: right; }
-.shift input { flex: 1; }
-.moved span { color: var(--brush); font-weight: 700; }
+.trend { display: flex; align-items: center; gap: 0.4rem; }
+.rise { flex: none; width: 3rem; text-align: right; }
 
 /* Two lines fit in a row, so a longer answer seldom moves the sliders. */
 .rates .tipping { display: block; line-height: 1.1; }

@@ -10,6 +10,7 @@ import ../state/brushing
 import ../state/outlook
 import ../wording { change, in_a_list, short_month, signed }
 import ./currency_effects { Effect, largest_effect, rows_for }
+import ./what_ifs { ShiftSlider, ThresholdSlider }
 
 // Nothing sorts, because a row that moved would take its slider from under the pointer.
 const columns = [
@@ -33,18 +34,7 @@ pub view Currencies() {
           "The points that each one's move against the euro has won or lost the average brushed model."
         </p>
       </div>
-      <label class="threshold">
-        "What if the threshold were"
-        <input
-          type="range"
-          aria-label="Threshold"
-          min="60"
-          max="90"
-          value={outlook.what_if.threshold}
-          on.input={outlook.set_threshold(value)}
-        />
-        <strong>"{outlook.what_if.threshold}%"</strong>
-      </label>
+      <ThresholdSlider/>
     </header>
     <data_table.Table table={@table} label="Currencies" class="rates">
       view cell(row, field) {
@@ -93,21 +83,5 @@ view FirstToFail(currency: Currency, models: List<Model>) {
     } else {
       {@found.map(it => "{in_a_list(it.models)} at {signed(it.shift)}%").join("; ")}
     }
-  </span>
-}
-
-view ShiftSlider(currency: Currency) {
-  live shift = outlook.shift_of(currency)
-
-  <span class="shift" class.moved={@shift != 0}>
-    <input
-      type="range"
-      aria-label="Move the {currency.label}"
-      min={-max_shift}
-      max={max_shift}
-      value={@shift}
-      on.input={outlook.set_shift(currency, value)}
-    />
-    <span>"{signed(@shift)}%"</span>
   </span>
 }
