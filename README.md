@@ -9,9 +9,17 @@ It's written in Stet, whose pages are experimental, and it has been tried only i
     stet test           # runs the tests, most of the page's in Chromium
     stet release        # writes the site to site/dist
 
+## Questions for the owner
+
+The brief doesn't settle these, and each could mislead an analyst as it stands.
+
+1. **Should the supplier chart's "At stake" be for the whole fleet?** It's for the brushed models. In September 2026, with the brush that the page opens with, Vistula Cells reads €0, though €18.7m hangs on it in cars outside the brush. A click on it shows that. "First to fail" leaves out those cars too.
+2. **Should a renewal that hasn't begun yet silence the warning?** It doesn't, since the data doesn't say when a declaration was filed. In December 2025 Vistula Cells is listed as ending, with €13.0m at stake, though its next declaration follows without a gap.
+3. **Are whole percentages fine enough for currencies?** Only those are tried, and a car can fail between two and qualify at both. In November 2025, with the threshold at 81%, the pound's first failure is given as −14%, though Curlew Electric fails at +4.15%.
+
 ## Using it
 
-- **Brush the models** by dragging across the lanes, or with the slider or the presets. The supplier, country, component and currency charts follow. Click a country or a component to narrow the spending further.
+- **Brush the models** by dragging across the lanes, or with the slider or the presets. The supplier, country, component and currency charts follow. Click a country or a component to narrow the spending further. Hover over a bar, or tab to it, for its split in figures.
 - **Click a supplier** to see which assemblies and cars would fail without its declaration, and the duty at stake. Hollow dots show where each model would land. Tick several to lose them together. If none of them has a declaration, you see what getting one would save.
 - **Click a model** for its parts tree, its margin by month, and the parts and currencies that cost it points.
 - **Choose or play the month,** at the top. Under Currencies, try other rates or another threshold.
@@ -54,10 +62,10 @@ These hold for every tree of parts, set of rates and list of declarations. A sum
 
 These two stand behind the rule that no brush, filter or search changes a verdict.
 
-- The rules, the data, the conditions, the masthead, the timelines, the watchlist and a model's facts and tree can't read the brush or the filters (package.stet). The search is private to the supplier chart.
-- The five functions that change the month and the what-ifs can be reached only from the timelines, the currency panel and the masthead (app.stet). A new one would need a claim of its own.
+- The rules, the data, the conditions, the masthead, the timelines, the watchlist and a model's sheet can't read the brush or the filters, or call a view that does (package.stet). The search is private to the supplier chart.
+- Only the timelines, the what-if sliders and the masthead can change the month or a what-if (package.stet, app.stet).
 
-The lanes, the impact panel, the supplier chart and the currency panel have to read the brush, so for them that rule is only tested.
+The lanes, the impact panel, the spending charts and the currency panel have to read the brush, and app.stet could pass on what they've read. So for what those show, the rule is only tested.
 
 ## What's only tested
 
@@ -66,10 +74,11 @@ The lanes, the impact panel, the supplier chart and the currency panel have to r
 - That each view passes the rules the right models and conditions, and shows their answers.
 - The agreement's percentages and countries, the currencies' effects, the shape of the parts tree, and the order of lists other than the lanes.
 - The lengths of bars, stems and columns, in a few fixed states only, and the brush's gestures.
+- That no text is cut off at widths from 360 to 1,440 pixels, and that the keyboard can reach what the tooltips say.
 
 Other tests cover the wording of numbers, the reading of the rates, and what the page takes for granted about its data, such as that no supplier abroad has a declaration.
 
-Touch and screen readers haven't been tried.
+Touch has been tried only in Chromium's imitation of a phone. The band's edges are too narrow for a finger there, so use the slider, and a finger has no way to rest on a bar for its tooltip. Screen readers haven't been tried.
 
 ## The code
 
