@@ -9,14 +9,6 @@ It's written in Stet, whose pages are experimental, and it has been tried only i
     stet test           # runs the tests, most of the page's in Chromium
     stet release        # writes the site to site/dist
 
-## Questions for the owner
-
-The brief doesn't settle these, and each could mislead an analyst as it stands.
-
-1. **Should the supplier chart's "At stake" be for the whole fleet?** It's for the brushed models. In September 2026, with the brush that the page opens with, Vistula Cells reads €0, though €18.7m hangs on it in cars outside the brush. A click on it shows that. "First to fail" leaves out those cars too.
-2. **Should a renewal that hasn't begun yet silence the warning?** It doesn't, since the data doesn't say when a declaration was filed. In December 2025 Vistula Cells is listed as ending, with €13.0m at stake, though its next declaration follows without a gap.
-3. **Are whole percentages fine enough for currencies?** Only those are tried, and a car can fail between two and qualify at both. In November 2025, with the threshold at 81%, the pound's first failure is given as −14%, though Curlew Electric fails at +4.15%.
-
 ## Using it
 
 - **Brush the models** by dragging across the lanes, or with the slider or the presets. The supplier, country, component and currency charts follow. Click a country or a component to narrow the spending further. Hover over a bar, or tab to it, for its split in figures.
@@ -34,11 +26,14 @@ Try Vistula Cells, which holds up five batteries. Then move the yen by 1%, and w
 4. Each part's cost counts once.
 5. A car that fails pays 10% of its value, to the nearest euro. Duty at stake is the duty on cars that qualify now and then wouldn't, with each car counted once.
 
-The brief left these open, so they were decided here:
+The brief left these open, and they've since been settled:
 
 - A car's value is the cost of its parts at the month's rates, with no labor or profit. Prices and monthly volumes don't change.
-- A declaration covers all of a supplier's regional parts, for whole months. One that hasn't begun yet is ignored, so a declaration is listed as ending even if the next is already in the data.
-- The supplier chart's stakes are for the brushed models. The impact panel, the watchlist and the figures at the top are for the whole fleet.
+- A declaration covers all of a supplier's regional parts, for whole months, and makes none of them regional before its first month.
+- A supplier's cover runs on through declarations that overlap or follow in the very next month, and a single uncovered month breaks it. "Valid through" names the last month of that cover. A supplier is listed as ending exactly when it's declared now and won't be in one of the next three months.
+- The supplier chart gives a declared supplier two stakes, for the brushed models and for the whole fleet. The fleet's is what a click on that supplier alone shows, whatever the brush and filters, and is never the smaller. The rows start in order of brushed stake, then fleet stake, then spend. "All at once" has both stakes for the listed suppliers together.
+- "First to fail" is for the brushed models. The impact panel, the watchlist and the figures at the top are for the whole fleet.
+- A currency's moves are tried in whole percentages, up to 20 each way. So a car that fails between two of them, and qualifies at both, is missed. In November 2025, with the threshold at 81%, the pound's first failure is given as −14%, though Curlew Electric fails at +4.15%.
 - A currency's effect is found by putting it alone back to its January 2025 rate. The effects don't add up, since several can tip the same assembly.
 
 ## What's proved
