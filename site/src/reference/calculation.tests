@@ -108,10 +108,24 @@ pub fn World.effect(self, currency: Currency, model: Model) -> F64 {
   F64(above * 100) / F64(i128(now.value) * then.value)
 }
 
-// The last month of any declaration that a supplier had begun by this one.
+pub fn is_covered(supplier: Str, date: YearMonth) -> Bool {
+  filings.any(filed => filed.supplier == supplier and filed.first <= date and date <= filed.last)
+}
+
+pub fn months_after(date: YearMonth, count: Int) -> YearMonth {
+  date.plus_months(count) else panic("the calendar goes on")
+}
+
+// The last month of a supplier's unbroken cover, or of the latest that it had if it has none now.
 pub fn covered_until(supplier: Str, month: Int) -> YearMonth? {
-  begun = filings.filter(filed => filed.supplier == supplier and filed.first <= months[month].date)
-  begun.map(filed => filed.last).max()
+  var date = months[month].date
+  if not is_covered(supplier, date) {
+    ended = filings.filter(filed => filed.supplier == supplier and filed.last < date)
+    return ended.map(filed => filed.last).max()
+  }
+
+  while is_covered(supplier, months_after(date, 1)) { date = months_after(date, 1) }
+  date
 }
 
 // A part where it's fitted in a car. `origin` is the word that the page has for how it counts.

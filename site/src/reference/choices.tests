@@ -7,7 +7,7 @@ import ../data/suppliers { Supplier }
 import ../rules/agreement { Country }
 import ../rules/money { Currency }
 import ../rules/parts { Model }
-import ./calculation { World, covered_until, region, world_in }
+import ./calculation { World, is_covered, months_after, region, world_in }
 
 pub type Step =
   | month(index: Int)
@@ -69,11 +69,11 @@ pub fn Choices.supposed(self) -> World {
 // The suppliers in one of the watchlist's two groups.
 pub fn Choices.to_chase(self, is_ending: Bool) -> List<Text> {
   world = @world()
-  later = months[@month].date.plus_months(3) else panic("the calendar goes on")
+  coming = [1, 2, 3].map(ahead => months_after(months[@month].date, ahead))
   regional = Supplier.all.filter(it => region.has(it.country)).map(it => Text(it.label))
   regional.filter(name => {
     if not world.declared.has(name) { return not is_ending }
-    is_ending and covered_until(name, @month) is some(last) and last < later
+    is_ending and coming.any(date => not is_covered(name, date))
   })
 }
 

@@ -9,6 +9,11 @@ pub type Status = valid(until: YearMonth) | expired(after: YearMonth) | missing
 
 fn Declaration.covers(self, month: YearMonth) -> Bool { @first <= month and month <= @last }
 
+// Whether it carries on a cover that runs through this month, with no month in between.
+fn Declaration.extends(self, until: YearMonth) -> Bool {
+  until.months_until(@first) <= 1 and until < @last
+}
+
 // The suppliers who have a valid declaration in a month.
 pub fn declared_in(declarations: [Declaration], month: YearMonth) -> Set<Text> {
   claim every supplier: Text {
@@ -25,7 +30,8 @@ pub fn declared_in(declarations: [Declaration], month: YearMonth) -> Set<Text> {
   declared
 }
 
-// Where a supplier stands in a month. A declaration that hasn't begun yet is as good as missing.
+// Where a supplier stands in a month. A declaration that hasn't begun yet can lengthen a cover that
+// it leaves no gap in, but is otherwise as good as missing.
 pub fn status_of(declarations: [Declaration], supplier: Str, month: YearMonth) -> Status {
   claim (result is :valid(_)) == any filed in declarations {
     filed.supplier == supplier and filed.first <= month and month <= filed.last
@@ -34,8 +40,15 @@ pub fn status_of(declarations: [Declaration], supplier: Str, month: YearMonth) -
   claim (result is :missing)
     == every filed in declarations { filed.supplier != supplier or month < filed.first }
 
+  // Every month is covered from this one to the one that's named, and the next isn't.
+  claim if result is :valid(last) {
+    month <= last
+      and (every at in count_of(month)..=count_of(last) { is_declared(declarations, supplier, at) })
+      and not is_declared(declarations, supplier, count_of(last) + 1)
+  }
+
   // The month that's named is the last that any declaration which has begun covers.
-  claim if result is :valid(last) | :expired(last) {
+  claim if result is :expired(last) {
     (any filed in declarations {
       filed.supplier == supplier and filed.first <= month and filed.last == last
     })
@@ -46,29 +59,35 @@ pub fn status_of(declarations: [Declaration], supplier: Str, month: YearMonth) -
 
   begun = declarations.filter(filed => filed.supplier == supplier and filed.first <= month)
   longest = begun.max_by(filed => filed.last) else return :missing
-  if month <= longest.last { :valid(longest.last) } else { :expired(longest.last) }
+  if longest.last < month { return :expired(longest.last) }
+
+  var until = longest.last
+  loop {
+    renewal = declarations.first_where(filed => filed.supplier == supplier and filed.extends(until))
+      else return :valid(until)
+    until = renewal.last
+  }
 }
 
-// Whether a supplier is declared, but by nothing that will still be valid some months from now.
+// Whether a supplier is declared now, and won't be in one of the next few months.
 pub fn ends_within(
   declarations: [Declaration],
   supplier: Str,
   month: YearMonth,
   months: Int,
 ) -> Bool {
+  spec now = count_of(month)
   claim result
-    == (is_declared(declarations, supplier, month) and every filed in declarations {
-      if filed.supplier == supplier and filed.first <= month {
-        count_of(filed.last) < count_of(month) + months
-      }
+    == (is_declared(declarations, supplier, now) and any later in (now + 1)..=(now + months) {
+      not is_declared(declarations, supplier, later)
     })
 
   // No declaration lapses in that time without a warning.
   claim every later: YearMonth {
-    if count_of(month) <= count_of(later) <= count_of(month) + months {
+    if now <= count_of(later) <= now + months {
       result
-        or is_declared(declarations, supplier, later)
-        or not is_declared(declarations, supplier, month)
+        or declared_in(declarations, later).has(supplier)
+        or not declared_in(declarations, month).has(supplier)
     }
   }
 
@@ -77,8 +96,9 @@ pub fn ends_within(
 
 spec fn count_of(month: YearMonth) -> Int { Int(month.year) * 12 + month.month }
 
-spec fn is_declared(declarations: [Declaration], supplier: Str, month: YearMonth) -> Bool {
+// The month is given as its count.
+spec fn is_declared(declarations: [Declaration], supplier: Str, month: Int) -> Bool {
   any filed in declarations {
-    filed.supplier == supplier and filed.first <= month and month <= filed.last
+    filed.supplier == supplier and count_of(filed.first) <= month <= count_of(filed.last)
   }
 }

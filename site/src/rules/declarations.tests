@@ -22,8 +22,32 @@ test "a supplier's status names the latest month that it has covered" {
   expect status_of(filed, "Cedar", month(6)) == :missing
 }
 
-test "a declaration is ending in its last three months, unless a longer one has begun" {
+test "a cover is ending in its last three months" {
   ending = YearMonth.through(month(1), month(12)).filter(at => ends_within(filed, "Ash", at, 3))
-  expect ending.map(at => Int(at.month)) == [4, 5, 6, 8, 9, 10, 11]
+  expect ending.map(at => Int(at.month)) == [4, 5, 6, 9, 10, 11]
   expect ends_within(filed, "Ash", month(10), 2) and not ends_within(filed, "Ash", month(10), 1)
+}
+
+fn ash(first: time.Month, last: time.Month) -> Declaration {
+  Declaration { supplier: "Ash", first: month(first), last: month(last) }
+}
+
+test "a cover runs through any number of renewals in any order, and stops at one uncovered month" {
+  chain: List<Declaration> = [ash(7, 8), ash(10, 12), ash(4, 6), ash(5, 5), ash(3, 3), ash(1, 2)]
+  listed = if each(false, true) { chain.reversed() } else { chain }
+  expect status_of(listed, "Ash", month(1)) == :valid(month(8))
+  expect status_of(listed, "Ash", month(9)) == :expired(month(8))
+  ending = YearMonth.through(month(1), month(12)).filter(at => ends_within(listed, "Ash", at, 3))
+  expect ending.map(at => Int(at.month)) == [6, 7, 8, 10, 11, 12]
+}
+
+test "another supplier's declaration doesn't carry a cover on" {
+  expect status_of(filed, "Birch", month(1)) == :valid(month(2))
+}
+
+test "a cover runs on into a new year, and as far as the calendar goes" {
+  (january, end) = (YearMonth { year: 2027, month: 1 }, YearMonth { year: 9999, month: 12 })
+  listed = [Declaration { supplier: "Ash", first: january, last: end }, ash(11, 12)]
+  expect status_of(listed, "Ash", month(11)) == :valid(end)
+  expect not ends_within(listed, "Ash", month(12), 3) and ends_within(listed, "Ash", end, 3)
 }

@@ -37,6 +37,16 @@ test "a supplier with nothing at stake says why" {
   }
 }
 
+test "a declaration that's still to come doesn't count yet" {
+  tab = open_tab("/")
+  (month, name, status) =
+    each(("14", "Odra Seating", "Expired"), ("3", "Kalix Cathode", "Not filed"))
+  tab.type("Month", month)
+  tab.click("All")
+  tab.type("Find a supplier", name)
+  expect tab.texts(css(".stake")) == [status]
+}
+
 test "a filter narrows a supplier's spend, but its stake is still that of whole cars" {
   tab = open_tab("/")
   tab.click(css(".label", text: "China"))

@@ -33,3 +33,16 @@ test "a group's heading shows the impact of all its suppliers together" {
   expect tab.is_visible("Without 3 suppliers")
   expect tab.texts(css(".impact .total strong")) == ["€38,337,650"]
 }
+
+test "a renewal that leaves no gap raises no alarm, and one that leaves a gap does" {
+  tab = open_tab("/")
+  tab.type("Month", "10")
+  expect tab.is_visible("November 2025")
+  expect listed(tab)[0] == "Ending within 3 months None" and headline_figures(tab)[3] == "€0"
+  tab.type("Month", "11")
+  expect tab.texts(css(".ending .label"))[1..] == ["Odra Seating"]
+  expect tab.texts(css(".ending small")) == ["Declaration valid through Feb 2026"]
+  expect headline_figures(tab)[3] == "€10.8m"
+  tab.click(css(".by-supplier .label", text: "Vistula Cells"))
+  expect tab.texts(css(".who")) == ["Poland · Declaration valid through Jan 2027"]
+}
