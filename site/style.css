@@ -36,7 +36,7 @@ main { max-width: 110rem; margin-inline: auto; padding: 0.4rem var(--page-gutter
 
 .board {
   display: grid;
-  grid-template-columns: minmax(0, 1.15fr) minmax(0, 1.12fr) minmax(0, 1fr);
+  grid-template-columns: minmax(0, 1.09fr) minmax(0, 1.18fr) minmax(0, 1fr);
   grid-template-areas:
     "margins suppliers countries"
     "margins suppliers components"

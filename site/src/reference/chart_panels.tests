@@ -2,7 +2,7 @@
 import test_tabs { BrowserTab, css }
 import ../data/fleet { models }
 import ../data/suppliers { supplier_named }
-import ../views/reading { rows }
+import ../views/reading { rows, supplier_rows }
 import ../wording { short_euros, signed }
 import ./calculation { Fitted, covered_until, in_euros, region }
 import ./choices { Choices }
@@ -59,20 +59,20 @@ pub fn expect_suppliers(tab: BrowserTab, chosen: Choices) {
   all = spending(brushed_parts(chosen, chosen.country, chosen.component), it => it.part.supplier)
   listed = all
     .filter(spend => spend.label.lower_ascii().contains(chosen.search))
-    .map(spend => (spend, world.stake(brushed, [spend.label])))
-    .sorted_by(((spend, stake)) => (-stake, -in_euros(spend.total)))
-  expect rows(tab, [".by-supplier .label", ".by-supplier .total", ".by-supplier .stake"])
-    == listed.map(((spend, stake)) => {
-      "{spend.label} {short(spend.total)} {stake_text(chosen, spend.label, stake)}"
-    })
+    .map(spend => (spend, world.stake(brushed, [spend.label]), world.stake(models, [spend.label])))
+    .sorted_by(((spend, part, whole)) => (-part, -whole, -in_euros(spend.total)))
+  expect supplier_rows(tab) == listed.map(((spend, part, whole)) => {
+    "{spend.label} {short(spend.total)} {stakes_text(chosen, spend.label, part, whole)}"
+  })
 
-  together = world.stake(brushed, listed.map(((spend, _)) => spend.label))
+  names = listed.map(((spend, _, _)) => spend.label)
+  together = [world.stake(brushed, names), world.stake(models, names)]
   expect tab.texts(css(".together strong"))
-    == if all.is_empty() { [] } else { [short_euros(together)] }
+    == if all.is_empty() { [] } else { together.map(stake => short_euros(stake)) }
 }
 
-fn stake_text(chosen: Choices, supplier: Str, stake: Int) -> Text {
-  if chosen.world().declared.has(supplier) { return short_euros(stake) }
+fn stakes_text(chosen: Choices, supplier: Str, brushed: Int, fleet: Int) -> Text {
+  if chosen.world().declared.has(supplier) { return "{short_euros(brushed)} {short_euros(fleet)}" }
   if not region.has(supplier_named(supplier).country) { return "Abroad" }
   if covered_until(supplier, chosen.month) is none { "Not filed" } else { "Expired" }
 }

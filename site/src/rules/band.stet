@@ -1,5 +1,8 @@
 // The band of margins that's brushed, and how a drag changes it.
 import ./axis { reach }
+import ./conditions { Conditions }
+import ./content { margin_of }
+import ./parts { Model }
 
 pub type Edge = Int where -reach <= it <= reach
 
@@ -22,6 +25,10 @@ pub fn Band.has(self, margin: Int) -> Bool {
   claim if result and @high == 0 { margin < 0 }
 
   (@low == -reach or margin >= @low * 100) and (@high == reach or margin < @high * 100)
+}
+
+pub fn Band.select(self, models: [Model], under: Conditions) -> List<Model> {
+  models.filter(model => @has(margin_of(model, under)))
 }
 
 // A place on the axis, in hundredths of a point.

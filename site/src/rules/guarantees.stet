@@ -1,4 +1,5 @@
 // What must never happen to an analyst, proved for every tree of parts and every set of rates.
+import ./band { Band }
 import ./conditions { Conditions }
 import ./content { content_of, is_duty_free, qualifies, regional_value_of, value_of }
 import ./duty { bill, duty_at_stake, duty_on, duty_owed, duty_saved, loss }
@@ -37,6 +38,22 @@ pub proof fn stake_is_the_rise_in_duty(models: [Model], under: Conditions, suppl
     == duty_owed(models, under.without(suppliers))
 
   loss_is_the_rise_in_duty(models, under, under.without(suppliers))
+}
+
+// Wherever the brush is, no more is at stake on the models under it than on them all.
+pub proof fn brushing_never_adds_to_a_stake(
+  models: [Model],
+  band: Band,
+  under: Conditions,
+  suppliers: [Text],
+) {
+  claim duty_at_stake(band.select(models, under), under, suppliers)
+    <= duty_at_stake(models, under, suppliers)
+
+  spec fewer = under.without(suppliers)
+  prove every model in models { fares_no_better(model, fewer, under) } by {
+    car_fares_no_better(model, fewer, under)
+  }
 }
 
 // The duty that's saved is just what the bill would fall by.

@@ -90,3 +90,9 @@ pub proof fn no_stake_is_hidden(models: [Model], under: Conditions, picked: [Tex
   loss_is_the_rise_in_duty(models, under, under.without([one]))
   loss_is_the_rise_in_duty(models, under.without([one]), under.without(picked))
 }
+
+// A click on a declared supplier alone shows just its stake in the supplier chart.
+pub proof fn a_click_shows_the_stake(models: [Model], under: Conditions, one: Text) {
+  require under.declared.has(one)
+  claim Inquiry(under, [one]).duty(models) == duty_at_stake(models, under, [one])
+}

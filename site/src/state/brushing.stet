@@ -2,7 +2,6 @@
 import widgets/range_slider { Range, Slider }
 import ../rules/axis { reach }
 import ../rules/band { Band }
-import ../rules/content { margin_of }
 import ./outlook
 
 pub const nearest = Band { low: -3, high: 3 }
@@ -10,7 +9,7 @@ pub const nearest = Band { low: -3, high: 3 }
 var range = Range { low: nearest.low, high: nearest.high }
 
 pub live span = Band { low: @range.low, high: @range.high }
-pub live brushed = outlook.lineup.filter(model => @span.has(margin_of(model, outlook.under)))
+pub live brushed = @span.select(outlook.lineup, outlook.under)
 
 pub fn set(to: Band) { @range = Range { low: to.low, high: to.high } }
 

@@ -14,3 +14,7 @@ pub fn style(tab: BrowserTab, selector: Str) -> Text {
 pub fn headline_figures(tab: BrowserTab) -> List<Text> { tab.texts(css(".figures dt + dd")) }
 
 pub fn margins(tab: BrowserTab) -> List<Text> { rows(tab, [".lane .name", ".lane .margin"]) }
+
+pub fn supplier_rows(tab: BrowserTab) -> List<Text> {
+  tab.texts(css(".by-supplier tr:has(.label)"))
+}

@@ -13,32 +13,39 @@ import ../state/picking
 import ../wording { short_euros }
 import ./spending { NothingToShow, Stack, split_of }
 
-pub data Row { name: Text, spend: Int, stake: Int, amounts: [Int; 4] }
+pub data Row { name: Text, spend: Int, brushed: Int, fleet: Int, amounts: [Int; 4] }
 pub Row is fields.Fields
 
 const columns = [
   column("name", "Supplier"),
   column("spend", "Spend", searchable: false),
-  column("stake", "At stake", searchable: false),
+  column("brushed", "Brushed stake", searchable: false),
+  column("fleet", "Fleet stake", searchable: false),
 ]
 
 // The filters choose the rows and their spending, but what's at stake is judged on whole cars.
 fn row_for(bar: Bar) -> Row {
-  stake = duty_at_stake(brushing.brushed, outlook.under, [bar.label])
-  Row { name: bar.label, spend: to_euros(bar.total()), stake, amounts: bar.amounts }
+  Row {
+    name: bar.label,
+    spend: to_euros(bar.total()),
+    brushed: duty_at_stake(brushing.brushed, outlook.under, [bar.label]),
+    fleet: duty_at_stake(outlook.lineup, outlook.under, [bar.label]),
+    amounts: bar.amounts,
+  }
 }
 
 pub view SupplierChart() {
   var query = Query { page_size: 100 }
   live bars = filtering.chart(:supplier)
   live longest = @bars.map(bar => bar.total()).max() else 1
-  live rows = @bars.map(bar => row_for(bar)).sorted_by(row => -row.spend)
+  live rows =
+    @bars.map(bar => row_for(bar)).sorted_by(row => (-row.brushed, -row.fleet, -row.spend))
   live table = data_table.table(
     @rows,
     row => row.name,
     columns,
     @query,
-    default_sort: "-stake",
+    default_sort: "-brushed",
     on.query: @query = value,
   )
 
@@ -67,7 +74,10 @@ pub view SupplierChart() {
               <Stack bar={bar} longest={@longest}/>
               <span class="total">{short_euros(row.spend)}</span>
             </span>
-            else => <Stake row={row}/>
+            "brushed" => <span class="stake">
+              if outlook.under.declared.has(row.name) { <Amount euros={row.brushed}/> }
+            </span>
+            else => <FleetStake row={row}/>
           }
         }
       </data_table.Table>
@@ -76,11 +86,18 @@ pub view SupplierChart() {
   </section>
 }
 
-// The column can't be added up, since several suppliers can sink the same car.
+// Neither column can be added up, since several suppliers can sink the same car.
 view Together(names: List<Text>) {
   <p class="together">
-    <span>"All at once, each brushed car counted once"</span>
-    <strong>{short_euros(duty_at_stake(brushing.brushed, outlook.under, names))}</strong>
+    <span>"All at once, each car counted once"</span>
+    <span>
+      <strong>{short_euros(duty_at_stake(brushing.brushed, outlook.under, names))}</strong>
+      <small>"brushed"</small>
+    </span>
+    <span>
+      <strong>{short_euros(duty_at_stake(outlook.lineup, outlook.under, names))}</strong>
+      <small>"fleet"</small>
+    </span>
   </p>
 }
 
@@ -105,16 +122,20 @@ view Name(name: Str, tip: Str) {
   </span>
 }
 
-// A supplier with no declaration has none to lose, so its cell says why.
-view Stake(row: Row) {
+// A supplier with no declaration has none to lose, so this cell says why, for both stakes.
+view FleetStake(row: Row) {
   live is_abroad = not supplier_named(row.name).country.is_in_region
 
   <span class="stake">
     match status_of(filings, row.name, outlook.month.date) {
-      :valid(_) => <span class.some={row.stake > 0}>{short_euros(row.stake)}</span>
+      :valid(_) => <Amount euros={row.fleet}/>
       :expired(_) => <span class="lapsed">"Expired"</span>
       :missing if @is_abroad => "Abroad"
       :missing => <span class="lapsed">"Not filed"</span>
     }
   </span>
+}
+
+view Amount(euros: Int) {
+  <span class.some={euros > 0}>{short_euros(euros)}</span>
 }
