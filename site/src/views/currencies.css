@@ -1,8 +1,9 @@
 header { display: flex; flex-wrap: wrap; align-items: start; justify-content: space-between; gap: 0.4rem 1rem; }
+header > div { flex: 1 1 24rem; }
 
 .rates { margin-inline: -0.5rem; border: 0; font-size: 0.85rem; }
 .rates :global(tr) { --row-background: var(--card); height: auto; }
-.rates :global(th) { background: var(--card); }
+.rates :global(th) { background: var(--card); line-height: 1.15; white-space: normal; }
 
 @media (min-width: 48rem) {
   .rates :global(table) { table-layout: fixed; }

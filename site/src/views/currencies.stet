@@ -17,7 +17,7 @@ const columns = [
   column("currency", "Currency", sortable: false),
   column("rate", "Rate since {short_month(months[0].date)}", has_data: false),
   column("effect", "Effect on margin", sortable: false),
-  column("tipping", "First to fail", cell_class: "wrap", has_data: false),
+  column("tipping", "First to fail (brushed models)", cell_class: "wrap", has_data: false),
   column("shift", "What if it moved", has_data: false),
 ]
 
@@ -31,7 +31,7 @@ pub view Currencies() {
       <div>
         <h2>"Currencies"</h2>
         <p>
-          "The points that each one's move against the euro has won or lost the average brushed model."
+          "The points that each one's move against the euro has won or lost the average brushed model. Moves are tried in whole percentages."
         </p>
       </div>
       <ThresholdSlider/>

@@ -92,3 +92,11 @@ test "a rise and a fall that are as near as each other are both named" {
   tab.click("Merlin")
   expect tab.texts(css(".model-currencies .tipping")).has("Fails at −14% or +14%")
 }
+
+test "the panel says which models can be first to fail, and how finely moves are tried" {
+  tab = open_tab("/")
+  expect tab.texts(css(".rates th"))[3] == "First to fail (brushed models)"
+  expect tab.has_text(css(".currencies header"), "Moves are tried in whole percentages.")
+  tab.resize(770, 1080)
+  expect not tab.overflows_horizontally(css(".rates th"))
+}
