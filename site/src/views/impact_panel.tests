@@ -82,3 +82,34 @@ test "a supplier abroad has nothing at stake, so its parts are shown" {
   expect rows(tab, [".import .name", ".import .duty"])
     == ["Chassis €21.0m", "Transmission €15.0m", "Engine €11.8m", "Interior €4.1m"]
 }
+
+fn picked(tab: BrowserTab) -> List<Text> {
+  tab.texts(css(".who")).map(it => Text(it.cut_text(" · ").0))
+}
+
+test "a supplier abroad is never said to declare" {
+  tab = open_tab("/")
+  tab.click("Kitano Precision")
+  expect tab.texts(css(".impact h2")) == ["Kitano Precision"]
+  tab.click("Heron Van")
+  expect tab.texts(css(".facts .toned")) == ["+0.04"] and tab.count(css(".facts dt")) == 3
+  tab.click("Close")
+
+  tab.click("Include Morava Harness")
+  expect tab.texts(css(".impact h2")) == ["If Morava Harness declared"]
+  expect picked(tab) == ["Kitano Precision", "Morava Harness"] and total(tab) == "€8,086,600"
+  tab.click(css(".lane .name", text: "Heron Van"))
+  expect tab.texts(css(".facts dt"))[3] == "If Morava Harness declared"
+  expect tab.texts(css(".facts .toned")) == ["+0.04", "+7.81"]
+}
+
+test "a supplier with no declaration is never said to lose one" {
+  tab = open_tab("/")
+  tab.click("Sázava Gears")
+  tab.click("Include Morava Harness")
+  tab.click("Include Kitano Precision")
+  expect tab.texts(css(".impact h2")) == ["Without Sázava Gears"] and total(tab) == "€30,633,250"
+  expect picked(tab) == ["Sázava Gears", "Morava Harness", "Kitano Precision"]
+  tab.click("Include Vistula Cells")
+  expect tab.texts(css(".impact h2")) == ["Without 2 suppliers"]
+}
