@@ -22,11 +22,12 @@ pub fn expect_impact(tab: BrowserTab, chosen: Choices) {
 
   if chosen.picked.is_empty() {
     expect tab.count(css(".impact")) == 0
-  } else if chosen.picked.any(name => region.has(supplier_named(name).country)) {
-    expect tab.texts(css(".impact h2")) == [question(chosen)]
+  } else if question(chosen) is some(asked) {
+    expect tab.texts(css(".impact h2")) == [asked]
     expect_total(tab, chosen)
     expect_cars(tab, chosen)
   } else {
+    expect tab.texts(css(".impact h2")) == [who(chosen.picked)]
     expect_imports(tab, chosen)
   }
 }
@@ -37,9 +38,17 @@ fn status(supplier: Str, month: Int) -> Text {
   "Declaration {verb} {short_month(last)}"
 }
 
-pub fn question(chosen: Choices) -> Text {
-  who = if chosen.picked.size == 1 { chosen.picked[0] } else { "{chosen.picked.size} suppliers" }
-  if chosen.is_withdrawing() { "Without {who}" } else { "If {who} declared" }
+// Only a declared supplier can lose a declaration, and only one in the region can be granted one.
+pub fn question(chosen: Choices) -> Text? {
+  world = chosen.world()
+  losing = chosen.picked.filter(name => world.declared.has(name))
+  if not losing.is_empty() { return "Without {who(losing)}" }
+  gaining = chosen.picked.filter(name => region.has(supplier_named(name).country))
+  if gaining.is_empty() { none } else { "If {who(gaining)} declared" }
+}
+
+fn who(names: [Text]) -> Text {
+  if names.size == 1 { names[0] } else { "{names.size} suppliers" }
 }
 
 fn expect_total(tab: BrowserTab, chosen: Choices) {

@@ -31,7 +31,7 @@ fn expect_heading(tab: BrowserTab, chosen: Choices, model: Model) {
     == [model.name, verdict, "{month_name(months[chosen.month].date)}{supposing}"]
 }
 
-fn expect_facts(tab: BrowserTab, chosen: Choices, model: Model) {
+pub fn expect_facts(tab: BrowserTab, chosen: Choices, model: Model) {
   world = chosen.world()
   worth = world.worth(model.components)
   var facts: List<Text> = [
@@ -45,8 +45,8 @@ fn expect_facts(tab: BrowserTab, chosen: Choices, model: Model) {
     euros(world.duty(model)),
     "{Int(model.cars_a_month).with_commas()} cars at {euros(world.duty_a_car(model))}",
   ]
-  if not chosen.picked.is_empty() {
-    facts += [question(chosen), points(chosen.supposed().margin(model)), "would be its margin"]
+  if question(chosen) is some(asked) {
+    facts += [asked, points(chosen.supposed().margin(model)), "would be its margin"]
   }
 
   expect tab.texts(css(".facts :is(dt, dd)")) == facts

@@ -4,7 +4,10 @@ import test_tabs { BrowserTab, css, open_tab }
 import ../data/fleet { models }
 import ../rules/parts { Model }
 import ./choices { Choices, Step, random_step }
-import ./sheet_panels { expect_first_branches, expect_sheet, expect_whole_tree, open_every_branch }
+import ./declaration_panels { expect_impact }
+import ./sheet_panels {
+  expect_facts, expect_first_branches, expect_sheet, expect_whole_tree, open_every_branch,
+}
 
 with test_tabs
 
@@ -38,6 +41,28 @@ test "a picked supplier marks what would change, and the parts still count as th
   hybrid =
     models.first_where(model => model.name == "Avocet Hybrid") else panic("it's in the fleet")
   inspect(tab, edit chosen, hybrid, 14)
+}
+
+// Two are declared, one has lapsed, one never filed, and two are abroad.
+const mixed: List<Text> = [
+  "Sázava Gears", "Vistula Cells", "Morava Harness", "Calder Tyres", "Kitano Precision",
+  "Daeho Energy",
+]
+
+test "whatever mix is picked, the question is about just those whose declarations change" {
+  set_time_limit(5m)
+  tab = open_tab("/")
+  var chosen = Choices {}
+
+  // This is a Gray code, which comes to every mix by one tick at a time.
+  for step in 1..(1 << mixed.size) {
+    chosen.apply(:tick(mixed[step.trailing_zeros()]), tab)
+    expect_impact(tab, chosen)
+    model = models[step % models.size]
+    tab.click(css(".lane .name", text: model.name))
+    expect_facts(tab, chosen, model)
+    tab.click("Close")
+  }
 }
 
 test "each model's sheet has the calculation's figures, after random steps" {
