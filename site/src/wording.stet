@@ -49,6 +49,10 @@ pub fn what_if_text(what_if: WhatIf) -> Text {
   changes.join(", ")
 }
 
+pub fn who(suppliers: [Text]) -> Text {
+  if suppliers is [only] { only } else { "{suppliers.size} suppliers" }
+}
+
 pub fn in_a_list(names: [Text]) -> Text {
   if names.size < 2 { return names.join("") }
   "{names[..names.size - 1].join(", ")} and {names[names.size - 1]}"

@@ -35,6 +35,15 @@ pub fn Inquiry.supposed(self) -> Conditions {
   if @is_withdrawing { @worse } else { @better }
 }
 
+// Those of these suppliers whose declarations are taken away or granted.
+pub fn Inquiry.affected(self, suppliers: [Text]) -> List<Text> {
+  claim result
+    == suppliers.filter(name => @actual().declared.has(name) != @supposed().declared.has(name))
+  claim every name in result { @actual().declared.has(name) == @is_withdrawing }
+
+  suppliers.filter(name => @better.declared.has(name) and not @worse.declared.has(name))
+}
+
 // The duty that's at stake is the rise in the bill, and the duty that's saved is the fall in it.
 pub fn Inquiry.duty(self, models: [Model]) -> Int {
   claim bill(models, @supposed())

@@ -1,15 +1,28 @@
 // The suppliers whose declarations the analyst is asking about.
+import ../data/suppliers { supplier_named }
 import ../rules/inquiry { Inquiry }
+import ../wording { who }
 import ./outlook
 
 pub var picked = List<Text>()
 
-pub live asked = Inquiry(outlook.under, @picked)
+// A supplier abroad can't declare, so it's never supposed to.
+live in_region = @picked.filter(name => supplier_named(name).country.is_in_region)
+
+pub live asked = Inquiry(outlook.under, @in_region)
 pub live is_withdrawing = @asked.is_withdrawing
 pub live supposed = @asked.supposed()
 
-pub live who = if @picked is [only] { only } else { "{@picked.size} suppliers" }
-pub live question = if @is_withdrawing { "Without {@who}" } else { "If {@who} declared" }
+live affected = @asked.affected(@picked)
+
+// There's none if nobody is picked, or they're all abroad.
+pub live question: Text? = if @affected.is_empty() {
+  none
+} else if @is_withdrawing {
+  "Without {who(@affected)}"
+} else {
+  "If {who(@affected)} declared"
+}
 
 // A second click on the only supplier that's picked lets go of it.
 pub fn pick_only(supplier: Str) {

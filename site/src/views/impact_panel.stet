@@ -14,15 +14,13 @@ import ../state/brushing
 import ../state/inspecting
 import ../state/outlook
 import ../state/picking
-import ../wording { euros, points, short_euros, status_text }
+import ../wording { euros, points, short_euros, status_text, who }
 import ./spending { Stack, split_of }
 
 live turned = picking.asked.turned(outlook.lineup)
 live shaken = picking.asked.shaken(outlook.lineup)
 
 pub view ImpactPanel() {
-  live is_abroad = picking.picked.all(name => not supplier_named(name).country.is_in_region)
-
   <section
     id="impact"
     class="panel impact"
@@ -30,8 +28,8 @@ pub view ImpactPanel() {
     class.failing={picking.is_withdrawing}
     class.clear={not picking.is_withdrawing}
   >
-    <Heading is_abroad={@is_abroad}/>
-    if @is_abroad {
+    <Heading/>
+    if picking.question is none {
       <Imports/>
     } else {
       <Total/>
@@ -42,12 +40,10 @@ pub view ImpactPanel() {
   </section>
 }
 
-view Heading(is_abroad: Bool) {
+view Heading() {
   <header>
     <div class="title">
-      <h2>
-        if is_abroad { {picking.who} } else { {picking.question} }
-      </h2>
+      <h2>{picking.question else who(picking.picked)}</h2>
       <button class="ghost icon small" aria-label="Close the impact" on.click={picking.clear()}>
         <Icon name={icons.x}/>
       </button>

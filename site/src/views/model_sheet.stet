@@ -76,9 +76,9 @@ view Facts(model: Model) {
         "{Int(model.cars_a_month).with_commas()} cars at {euros(duty_per_car(model, outlook.under))}"
       </dd>
     </div>
-    if not picking.picked.is_empty() {
+    if picking.question is some(question) {
       <div class="{verdict_for(@supposed).name}">
-        <dt>{picking.question}</dt>
+        <dt>{question}</dt>
         <dd class="toned">{points(@supposed)}</dd>
         <dd>"would be its margin"</dd>
       </div>
