@@ -4,7 +4,7 @@ import ../data/fleet { models }
 import ../data/rates { months }
 import ../data/suppliers { supplier_named }
 import ../rules/parts { Item, Model }
-import ../views/reading { headline_figures, rows, style }
+import ../views/reading { css_percent, headline_figures, rows, style }
 import ../wording { euros, points, short_euros, short_month }
 import ./calculation { World, covered_until, region }
 import ./chart_panels { short, spending }
@@ -138,10 +138,7 @@ pub fn expect_moves(tab: BrowserTab, chosen: Choices) {
 
 // The axis runs 20 points each way.
 fn place(margin: Int) -> Text {
-  thousandths = (margin.clamp(-2000, 2000) + 2000) * 25
-  var digits = "{thousandths / 1000}.{(thousandths % 1000).zero_pad(3)}"
-  while digits.ends_with("0") { digits.truncate(digits.size - 1) }
-  "left: {digits.strip_suffix(".") else digits}%;"
+  "left: {css_percent((margin.clamp(-2000, 2000) + 2000) * 25)};"
 }
 
 pub fn expect_watchlist(tab: BrowserTab, chosen: Choices) {

@@ -2,7 +2,7 @@
 import test_tabs { BrowserTab, css }
 import ../data/rates { months }
 import ../rules/parts { Item, Model }
-import ../views/reading { rows }
+import ../views/reading { css_percent, rows }
 import ../wording { euros, month_name, percent, points }
 import ./calculation { World, in_euros }
 import ./choices { Choices }
@@ -89,6 +89,17 @@ pub fn open_every_branch(tab: BrowserTab) {
 pub fn expect_whole_tree(tab: BrowserTab, chosen: Choices, model: Model) {
   expect rows(tab, [".tree .what", ".tree .how", ".tree .cost"])
     == tree_rows(model.components, chosen.world(), chosen.supposed(), false)
+  expect_meters(tab, model.components, chosen.world())
+}
+
+// Each is filled to its assembly's present share, whoever is picked.
+fn expect_meters(tab: BrowserTab, items: [Item], world: World) {
+  for item in items {
+    :assembly(name, inner) = item else continue
+    width = css_percent(world.worth(inner).share() * 10)
+    expect tab.texts(css(".assembly:has(.fill[style='width: {width};']) strong")).has(name)
+    expect_meters(tab, inner, world)
+  }
 }
 
 fn tree_rows(items: [Item], world: World, supposed: World, is_rolled_up: Bool) -> List<Text> {

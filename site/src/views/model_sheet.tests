@@ -57,6 +57,17 @@ test "a sheet that's opened from a supplier's impact marks what would fail" {
   expect tab.texts(css(".turn")) == ["Would fail at 39.07%"]
 }
 
+test "an assembly's meter shows its present share, though a picked supplier would sink it" {
+  tab = open_tab("/")
+  tab.resize(1440, 2800)
+  tab.click("Vistula Cells")
+  tab.click("Open Plover Electric")
+  battery = ".tree .assembly:has(.turn)"
+  expect rows(tab, ["{battery} strong", "{battery} .share", "{battery} .turn"])
+    == ["Battery 60.46% Would fail at 38.46%"]
+  expect style(tab, "{battery} .fill") == "width: 60.46%;"
+}
+
 test "a click on a lane opens its model, and a drag doesn't" {
   tab = open_tab("/")
   lane_height = tab.bounding_box(css(".brush")).height / 17.0

@@ -11,6 +11,13 @@ pub fn style(tab: BrowserTab, selector: Str) -> Text {
   tab.attribute(css(selector), "style") else ""
 }
 
+// A percentage as the browser writes it in a style.
+pub fn css_percent(thousandths: Int) -> Text {
+  var digits = "{thousandths / 1000}.{(thousandths % 1000).zero_pad(3)}"
+  while digits.ends_with("0") { digits.truncate(digits.size - 1) }
+  "{digits.strip_suffix(".") else digits}%"
+}
+
 pub fn headline_figures(tab: BrowserTab) -> List<Text> { tab.texts(css(".figures dt + dd")) }
 
 pub fn margins(tab: BrowserTab) -> List<Text> { rows(tab, [".lane .name", ".lane .margin"]) }
