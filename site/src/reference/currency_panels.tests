@@ -1,5 +1,5 @@
 // What the currency table, and the list of currencies on a model's sheet, have to say.
-import test_tabs { BrowserTab }
+import test_tabs { BrowserTab, css }
 import ../data/rates { months }
 import ../rules/money { Currency }
 import ../rules/parts { Model }
@@ -29,6 +29,18 @@ pub fn expect_currencies(tab: BrowserTab, chosen: Choices) {
   expect rows(tab, [
     ".rates td strong", ".rates .rise", ".rates .points", ".rates .tipping", ".rates .shift span",
   ]) == expected
+}
+
+// Each dot is on the month, at the rate in force, or at the drawing's edge if that's over 13.5%
+// out.
+pub fn expect_dots(tab: BrowserTab, chosen: Choices) {
+  world = chosen.world()
+  for at, currency in moving {
+    dot = css(".rates tbody tr:nth-child({at + 1}) circle")
+    rise = F64(world.rates[Int(currency)]) / F64(months[0].quotes[Int(currency)]) - 100.0
+    expect tab.attribute(dot, "cx") == "{chosen.month * 4}"
+    expect (tab.attribute(dot, "cy") else "").to_float() == (-rise).clamp(-13.5, 13.5).round_to(1)
+  }
 }
 
 pub fn expect_model_currencies(tab: BrowserTab, chosen: Choices, model: Model) {

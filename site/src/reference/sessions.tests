@@ -3,7 +3,7 @@ import random
 import test_tabs { BrowserTab, open_tab }
 import ./chart_panels { expect_brush, expect_spending, expect_suppliers }
 import ./choices { Choices, Step, random_step }
-import ./currency_panels { expect_currencies }
+import ./currency_panels { expect_currencies, expect_dots }
 import ./declaration_panels { expect_impact, expect_moves, expect_watchlist }
 import ./fleet_panels { expect_duty_timeline, expect_lanes, expect_masthead }
 
@@ -20,6 +20,7 @@ fn expect_page(tab: BrowserTab, chosen: Choices) {
   expect_moves(tab, chosen)
   expect_watchlist(tab, chosen)
   expect_currencies(tab, chosen)
+  expect_dots(tab, chosen)
 }
 
 fn follow(steps: [Step]) {

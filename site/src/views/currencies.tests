@@ -27,6 +27,19 @@ test "a currency's line runs from its first rate to its last, with the dot on th
   expect tab.attribute(css(".rates tbody tr:first-child circle"), "cy") == "9.5"
 }
 
+// The zero line is at 0, and a rise is above it, where y is negative.
+test "a what-if moves a currency's dot, and leaves its line of published rates alone" {
+  tab = open_tab("/")
+  yen = ".rates tbody tr:nth-child(6)"
+  line = tab.attribute(css("{yen} polyline"), "points") else ""
+  expect line.ends_with(" 92,-8.5") and tab.texts(css("{yen} .rise")) == ["+8.5%"]
+  expect tab.attribute(css("{yen} circle"), "cy") == "-8.5"
+  tab.type("Move the Yen", "-10")
+  expect tab.texts(css("{yen} .rise")) == ["−2.3%"]
+  expect tab.attribute(css("{yen} circle"), "cy") == "2.3"
+  expect tab.attribute(css("{yen} polyline"), "points") == line
+}
+
 test "the move that's said to sink a model does sink it, and can be undone" {
   tab = open_tab("/")
   expect listed(tab)[5].ends_with("Heron Van at +1%")
