@@ -63,6 +63,14 @@ test "an assembly can fail without sinking its car" {
   expect cars(tab, "shaken")[6] == "Heron Van +0.04 → +0.04 Still free"
 }
 
+test "a supplier that sinks no car says so in a sentence, and gives an unmoved margin once" {
+  tab = open_tab("/")
+  tab.click("Dalby Safety")
+  expect tab.texts(css(".impact h3")) == ["Assemblies would fail here, but the verdict stands"]
+  expect tab.texts(css(".cars p")) == ["No model would fail because of this."]
+  expect cars(tab, "shaken")[0] == "Avocet Electric −10.93 unchanged Pays anyway"
+}
+
 test "a lapsed supplier shows what a new declaration would win, and what it once held up" {
   tab = open_tab("/")
   tab.click("Morava Harness")
