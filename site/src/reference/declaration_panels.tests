@@ -69,7 +69,9 @@ fn expect_cars(tab: BrowserTab, chosen: Choices) {
   (world, supposed) = (chosen.world(), chosen.supposed())
   var turned = List<Text>(), shaken = List<Text>()
   for model in chosen.lineup() {
-    car = "{model.name} {points(world.margin(model))} → {points(supposed.margin(model))}"
+    is_unchanged = world.worth(model.components) == supposed.worth(model.components)
+    move = if is_unchanged { "unchanged" } else { "→ {points(supposed.margin(model))}" }
+    car = "{model.name} {points(world.margin(model))} {move}"
     assemblies = changing_sides(model.components, world, supposed).join(" ")
     if world.is_free(model) != supposed.is_free(model) {
       why = if assemblies == "" { no_assembly } else { assemblies }
@@ -86,12 +88,15 @@ fn expect_cars(tab: BrowserTab, chosen: Choices) {
   }
 
   verb = if chosen.is_withdrawing() { "fail" } else { "qualify" }
-  expect tab.texts(css(".impact h3"))[0]
-    == if turned.is_empty() {
-      "No model would {verb} because of this"
-    } else {
-      "{turned.size.with_noun("model", "models")} would {verb}, with these assemblies"
-    }
+  if turned.is_empty() {
+    expect tab.texts(css(".cars > p")) == ["No model would {verb} because of this."]
+  } else {
+    expect tab.texts(css(".cars > :first-child"))
+      == ["{turned.size.with_noun("model", "models")} would {verb}, with these assemblies"]
+  }
+
+  // A heading always has its list under it.
+  expect tab.count(css(".cars h3")) == tab.count(css(".cars h3 + ul"))
 }
 
 const no_assembly = "No assembly changes sides. The parts alone tip it."

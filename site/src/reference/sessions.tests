@@ -1,6 +1,7 @@
 // Takes the page through a session, and compares it with the plain calculation after every step.
 import random
 import test_tabs { BrowserTab, open_tab }
+import ../data/suppliers { Supplier }
 import ./chart_panels { expect_brush, expect_spending, expect_suppliers }
 import ./choices { Choices, Step, random_step }
 import ./currency_panels { expect_currencies, expect_dots }
@@ -58,6 +59,16 @@ test "a declared supplier has duty at stake, whoever is ticked beside it" {
     :tick("Calder Tyres"), :tick("Kitano Precision"), :tick("Vistula Cells"), :month(20),
     :threshold(80), :close_impact,
   ])
+}
+
+test "the impact of each supplier alone has the calculation's figures" {
+  set_time_limit(3m)
+  tab = open_tab("/")
+  var chosen = Choices {}
+  for supplier in Supplier.all {
+    chosen.apply(:pick(supplier.label), tab)
+    expect_impact(tab, chosen)
+  }
 }
 
 test "the watchlist's groups open the impact of the month and the what-if on show" {
