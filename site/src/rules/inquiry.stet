@@ -1,6 +1,6 @@
 // What would happen if some suppliers' declarations changed. The impact panel shows this.
 import ./conditions { Conditions }
-import ./content { is_duty_free, qualifies }
+import ./content { content_of, is_duty_free, qualifies, regional_value_of }
 import ./duty { bill, duty_at_stake, duty_lost }
 import ./guarantees { car_fares_no_better, fares_no_better, has_no_more, loss_is_the_rise_in_duty }
 import ./impact { Fall, fallen_assemblies, fallen_cars, falls_in }
@@ -80,6 +80,14 @@ pub fn Inquiry.shaken(self, models: [Model]) -> List<Model> {
   }
 
   shaken
+}
+
+// Whether a car's regional value would move at all, even by too little to show in its margin.
+pub fn Inquiry.moves(self, model: Model) -> Bool {
+  spec now = model.components.sum(item => regional_value_of(item, @actual()))
+  claim result == (model.components.sum(item => regional_value_of(item, @supposed())) != now)
+
+  content_of(model.components, @better).regional != content_of(model.components, @worse).regional
 }
 
 // The assemblies that would change sides. `before` is the share under the better conditions.

@@ -1,3 +1,4 @@
+import ./content { margin_of }
 import ./samples { car, declared_by, electric_car, imported, part }
 
 // The electric car needs Ash and Birch, and owes €10,000 a month if it fails. The van needs Cedar,
@@ -27,4 +28,14 @@ test "with nobody picked, nothing changes" { expect answer(["Ash"], []) == "0 sa
 test "a car that fails either way is shaken if an assembly would change sides" {
   inquiry = Inquiry(declared_by([]), ["Ash"])
   expect inquiry.shaken(fleet()) == [electric_car()] and inquiry.turned(fleet()).is_empty()
+}
+
+test "a car moves if its regional value does, even where its rounded margin doesn't" {
+  under = declared_by(["Ash", "Birch", "Cedar"])
+  model = car("Large", [part("Ash", 1), part("Birch", 80_000), imported(19_999)])
+  inquiry = Inquiry(under, ["Ash"])
+  expect margin_of(model, inquiry.supposed()) == margin_of(model, under) and inquiry.moves(model)
+
+  // The body is still rolled up without Cedar.
+  expect not Inquiry(under, ["Cedar"]).moves(electric_car())
 }

@@ -14,12 +14,14 @@
 .total small { display: block; color: var(--muted-foreground); font-size: 0.8rem; }
 
 .cars { flex: 1 1 0; min-height: 12rem; margin-right: -0.6rem; padding-right: 0.6rem; overflow-y: auto; }
+.cars p { margin: 0.2rem 0 0.7rem; font-size: 0.85rem; }
 h3 { margin: 0.2rem 0 0.3rem; font-size: 0.85rem; }
 ul { margin: 0 0 0.9rem; padding: 0; list-style: none; }
 
 li {
   display: grid;
   grid-template-columns: 1fr auto 5.6rem;
+  align-items: baseline;
   gap: 0.1rem 0.5rem;
   margin: 0;
   padding: 0.35rem 0;
@@ -30,6 +32,7 @@ li {
 .import { grid-template-columns: 6.6rem 1fr 4rem; align-items: center; }
 .name { font-weight: 600; }
 .shift, .duty { color: var(--muted-foreground); text-align: right; }
+.shift small { font-size: 0.75rem; }
 .turned .duty { color: var(--tone-text); font-weight: 600; }
 
 .assemblies {

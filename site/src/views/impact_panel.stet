@@ -99,7 +99,7 @@ view Lists() {
   live verb = if picking.is_withdrawing { "fail" } else { "qualify" }
 
   if @turned.is_empty() {
-    <h3>"No model would {@verb} because of this"</h3>
+    <p>"No model would {@verb} because of this."</p>
   } else {
     <h3>"{@turned.size.with_noun("model", "models")} would {@verb}, with these assemblies"</h3>
     <ul class="turned">
@@ -122,7 +122,12 @@ view Car(model: Model, is_turned: Bool) {
       {model.name}
     </button>
     <span class="shift">
-      "{points(margin_of(model, outlook.under))} → {points(margin_of(model, picking.supposed))}"
+      {points(margin_of(model, outlook.under))}
+      if picking.asked.moves(model) {
+        " → {points(margin_of(model, picking.supposed))}"
+      } else {
+        <small>" unchanged"</small>
+      }
     </span>
     <span class="duty">
       if is_turned {

@@ -57,10 +57,10 @@ test "neither the brush nor a filter changes the impact" {
 test "an assembly can fail without sinking its car" {
   tab = open_tab("/")
   tab.click("Jizera Lighting")
-  expect total(tab) == "€0" and tab.is_visible("No model would fail because of this")
+  expect total(tab) == "€0" and tab.is_visible("No model would fail because of this.")
   expect cars(tab, "shaken").size == 17
-  expect cars(tab, "shaken")[0] == "Avocet Electric −10.93 → −10.93 Pays anyway"
-  expect cars(tab, "shaken")[6] == "Heron Van +0.04 → +0.04 Still free"
+  expect cars(tab, "shaken")[0] == "Avocet Electric −10.93 unchanged Pays anyway"
+  expect cars(tab, "shaken")[6] == "Heron Van +0.04 unchanged Still free"
 }
 
 test "a supplier that sinks no car says so in a sentence, and gives an unmoved margin once" {
