@@ -117,3 +117,18 @@ test "a part's row says what it's billed in, without a pointer to hover over it"
   tab.click("Plover")
   expect tab.has_text(css(".tree .part", showing: "Steering rack"), "90,614 JPY")
 }
+
+fn is_close_at_top_right(tab: BrowserTab) -> Bool {
+  (close, top) = (tab.bounding_box("Close"), tab.bounding_box(css("dialog .top")))
+  words = tab.bounding_boxes(css("dialog .top > :not(button)"))
+  (close.y - top.y).abs() < 4.0
+    and (close.x + close.width - (top.x + top.width)).abs() < 4.0
+    and not words.any(it => it.overlaps(close))
+}
+
+test "the close button is at the top right on a phone" {
+  tab = open_tab("/")
+  tab.resize(390, 800)
+  tab.click("Avocet Hybrid")
+  expect is_close_at_top_right(tab)
+}
