@@ -1,4 +1,4 @@
-import test_tabs { BrowserTab, css, open_tab }
+import test_tabs { BrowserTab, css, open_blank_tab, open_tab }
 import ./reading { rows, style }
 
 with test_tabs
@@ -131,4 +131,22 @@ test "the close button is at the top right on a phone" {
   tab.resize(390, 800)
   tab.click("Avocet Hybrid")
   expect is_close_at_top_right(tab)
+}
+
+// A touch screen has a larger button, and a what-if makes the heading longer.
+test "the close button is at the top right and clear of the heading, at any width" {
+  set_time_limit(2m)
+  tab = open_blank_tab()
+  if each(false, true) { tab.add_touch_screen() }
+  tab.visit("/")
+  for currency in ["Yen", "Won", "Pound", "Dollar"] { tab.type("Move the {currency}", "-10") }
+  tab.click("Curlew Electric")
+
+  var misplaced = List<Int>()
+  for width in 320..=1440 by 70 {
+    tab.resize(width, 800)
+    if not is_close_at_top_right(tab) { misplaced.push(width) }
+  }
+
+  expect misplaced == []
 }
