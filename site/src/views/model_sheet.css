@@ -1,9 +1,10 @@
 .model { display: flex; flex-direction: column; gap: 1rem; width: min(76rem, 100vw); max-width: 100vw; padding: 1.2rem 1.6rem; }
 .model > * { margin: 0; }
 
-.top { display: flex; flex-wrap: wrap; align-items: center; gap: 0.3rem 0.8rem; }
+/* The words wrap beside the close button, which stays in the corner. */
+.top { position: relative; display: flex; flex-wrap: wrap; align-items: center; gap: 0.3rem 0.8rem; padding-right: 3rem; }
 .top h2 { flex: none; margin: 0; font-size: 1.5rem; }
-.top button { margin-left: auto; }
+.top button { position: absolute; top: 0; right: 0; }
 
 .verdict-badge {
   padding: 0.1rem 0.6rem;
