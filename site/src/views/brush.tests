@@ -58,6 +58,24 @@ test "the slider and the presets move the brush too" {
   expect summary(tab) == "17 of 17 models" and tab.count(css(".band")) == 0
 }
 
+// A browser moves the middle of a thumb between points half a thumb in from its input's ends.
+fn thumb_x(tab: BrowserTab, label: Str) -> F64 {
+  (low, high) = (number(tab.attribute(label, "min")), number(tab.attribute(label, "max")))
+  fraction = if low == high { 0.0 } else { (number(tab.value(label)) - low) / (high - low) }
+  input = tab.bounding_box(label)
+  input.x + 8.0 + fraction * (input.width - 16.0)
+}
+
+fn number(text: Text?) -> F64 { (text else "").to_float() else panic("a slider has numbers") }
+
+fn expect_thumbs_under_edges(tab: BrowserTab) {
+  band = tab.bounding_box(css(".band"))
+  expect (thumb_x(tab, "Least margin") - band.x).abs() < 1.0
+  expect (thumb_x(tab, "Greatest margin") - (band.x + band.width)).abs() < 1.0
+}
+
+test "the slider's thumbs sit under the band's edges" { expect_thumbs_under_edges(open_tab("/")) }
+
 fn open_phone() -> BrowserTab {
   tab = open_blank_tab()
   tab.add_touch_screen()
