@@ -76,6 +76,55 @@ fn expect_thumbs_under_edges(tab: BrowserTab) {
 
 test "the slider's thumbs sit under the band's edges" { expect_thumbs_under_edges(open_tab("/")) }
 
+fn set_band(tab: BrowserTab, low: Int, high: Int) {
+  tab.click("All")
+  tab.type("Least margin", "{low}")
+  tab.type("Greatest margin", "{high}")
+}
+
+test "the thumbs are under the edges of any band, on any screen" {
+  set_time_limit(2m)
+  (width, is_touch) = each((360, true), (900, false), (1440, false))
+  tab = open_blank_tab()
+  if is_touch { tab.add_touch_screen() }
+  tab.resize(width, 1200)
+  tab.visit("/")
+  for (low, high) in [(-20, 0), (-20, -19), (-11, 17), (4, 5), (8, 20)] {
+    set_band(tab, low, high)
+    expect_thumbs_under_edges(tab)
+  }
+}
+
+// The offset is in pixels.
+fn point_at_slider(tab: BrowserTab, points: Int, offset: F64) {
+  (axis, slider) = (tab.bounding_box(css(".brush")), tab.bounding_box(css(".slider")))
+  x = axis.x + F64(points + 20) / 40.0 * axis.width + offset
+  tab.point_at(css(".slider"), x - slider.x, slider.height / 2.0)
+}
+
+fn drag_thumb(tab: BrowserTab, from: Int, to: Int, offset: F64) {
+  point_at_slider(tab, from, offset)
+  tab.pointer_down()
+  point_at_slider(tab, to, offset)
+  tab.pointer_up()
+}
+
+fn thumbs(tab: BrowserTab) -> Text { "{tab.value("Least margin")} {tab.value("Greatest margin")}" }
+
+test "either thumb can be dragged from under its edge, however near the other one is" {
+  set_time_limit(2m)
+  tab = open_tab("/")
+  tab.resize(1440, 1200)
+  for (low, high) in [(-3, 3), (4, 5), (4, 4)] {
+    set_band(tab, low, high)
+    drag_thumb(tab, low, -10, -2.0)
+    expect thumbs(tab) == "-10 {high}"
+    drag_thumb(tab, -10, low, -2.0)
+    drag_thumb(tab, high, 15, 2.0)
+    expect thumbs(tab) == "{low} 15"
+  }
+}
+
 fn open_phone() -> BrowserTab {
   tab = open_blank_tab()
   tab.add_touch_screen()
