@@ -30,11 +30,25 @@
 .band::before { left: -4px; }
 .band::after { right: -4px; }
 
-/* The thumbs' inner edges point at the values, so the slider is a thumb wider on each side. */
+/* The widget points its thumbs' inner edges at the values, so it's a thumb wider on each side. */
 .slider {
   --primary: var(--brush);
   --ring: var(--brush);
   margin: 0.15rem calc(var(--values) - 16px) 0 calc(var(--names) - 16px);
+  container-type: inline-size;
+  isolation: isolate;
+}
+
+/* Each of its inputs is moved in by half a thumb, which puts the thumbs' middles under the band's edges. */
+.slider :global(input) { position: relative; left: 8px; }
+.slider :global(input + input) { left: -8px; }
+
+/* The inputs then overlap, so the thumbs lie above both tracks, and the second never covers the
+   outer half of the first. */
+.slider :global(input::-webkit-slider-thumb) { position: relative; z-index: 1; }
+
+.slider :global(input + input::-webkit-slider-thumb) {
+  clip-path: inset(-8px -100cqw -8px calc(8px - (100cqw - 32px) * var(--band-share)));
 }
 
 .controls { display: flex; flex-wrap: wrap; align-items: center; justify-content: space-between; gap: 0.5rem; }

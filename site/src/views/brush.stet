@@ -1,5 +1,5 @@
 // The brush that lies over the lanes, and the controls under them.
-import ../rules/axis { position }
+import ../rules/axis { position, reach }
 import ../rules/band { Band, Grip, spot_at, whole }
 import ../state/brushing { BrushSlider, nearest }
 import ../state/outlook
@@ -65,7 +65,9 @@ pub view Brush(on.tap: F64) {
 }
 
 pub view BrushControls() {
-  <div class="slider"><BrushSlider/></div>
+  live share = F64(brushing.span.high - brushing.span.low) / F64(2 * reach)
+
+  <div class="slider" style.--band-share={@share}><BrushSlider/></div>
   <div class="controls">
     <p class="brushed" role="status">
       <strong>"{brushing.brushed.size} of {outlook.lineup.size} models"</strong>
