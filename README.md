@@ -11,8 +11,8 @@ It's written in Stet, whose pages are experimental, and it has been tried only i
 
 ## Using it
 
-- **Brush the models** by dragging across the lanes, or with the slider or the presets. The supplier, country, component and currency charts follow. Click a country or a component to narrow the spending further. Hover over a bar, or tab to it, for its split in figures.
-- **Click a supplier** to see which assemblies and cars would fail without its declaration, and the duty at stake. Hollow dots show where each model would land. Tick several to lose them together. If none of them has a declaration, you see what getting one would save.
+- **Brush the models** by dragging across the lanes, or with the slider or the presets. The supplier, country, component and currency charts follow. Click a country or a component to narrow the spending further. Hover over a bar, or tab to it, for its split in figures. Click a heading in the supplier chart to sort by it.
+- **Click a supplier** to see which assemblies and cars would fail without its declaration, and the duty at stake. Hollow dots show where each model would land. Tick several to lose them together. If none of them has a declaration, you see what getting one would save, for those in the region.
 - **Click a model** for its parts tree, its margin by month, and the parts and currencies that cost it points.
 - **Choose or play the month,** at the top. Under Currencies, try other rates or another threshold.
 
@@ -35,6 +35,7 @@ The brief left these open, and they've since been settled:
 - "First to fail" is for the brushed models. The impact panel, the watchlist and the figures at the top are for the whole fleet.
 - The question, in the impact panel and on a sheet, names or counts only the picked suppliers whose declarations it takes away or grants. A supplier abroad can't be granted one, so if all are abroad, a sheet has no what-if figure.
 - A currency's moves are tried in whole percentages, up to 20 each way. So a car that fails between two of them, and qualifies at both, is missed. In November 2025, with the threshold at 81%, the pound's first failure is given as −14%, though Curlew Electric fails at +4.15%.
+- A currency's line is its published rates, and its dot is the rate in force, with any what-if. The dot stops at the drawing's edge, 13.5% from the first rate, though the figure beside it doesn't.
 - A currency's effect is found by putting it alone back to its January 2025 rate. The effects don't add up, since several can tip the same assembly.
 
 ## What's proved
@@ -42,11 +43,13 @@ The brief left these open, and they've since been settled:
 These hold for every tree of parts, set of rates and list of declarations. A sum that's too large for 64 bits panics instead, which takes a car worth some €90 million, or a chart's bar of €9 billion.
 
 - A supplier counts as declared in just the months that its declarations cover, and each rate is the published one times its what-if, exactly (`scenario`).
-- A declaration's status names the right month. A supplier that's declared now, and won't be in some month of the period that's asked about, is found to be ending (`declarations`).
+- A supplier is declared in every month from now to the one that it's "valid through", and not in the next. One that has expired is given the last month that it covered. A supplier is found to be ending exactly when it's declared now, and won't be in some month of the period that's asked about (`declarations`).
 - A car's content and verdict follow rules 1 to 3 with no rounding. Its margin is its share, rounded down to a hundredth of a point, less the threshold, and is negative exactly when it fails. The models are ranked by that margin (`content`, `ranking`).
 - A car's value is the sum of its parts' costs, once each. Losing declarations never makes a car qualify, and a car with none never does (`guarantees`).
 - Duty follows rule 5. For any suppliers, the duty at stake is exactly what the bill would rise by without them, and the duty saved is exactly what it would fall by if they declared (`duty`, `guarantees`).
 - The impact panel's duty is that same change in the bill, and its cars are just those whose verdicts change. It withdraws declarations if any picked supplier has one, and its duty is then never less than that supplier's own stake (`inquiry`).
+- A click on a declared supplier alone gives just its stake, and the stake on the models under any brush is never more than on them all (`inquiry`, `guarantees`).
+- The suppliers that the question is about are just those whose declarations it takes away or grants, and a car is unchanged exactly when its unrounded regional value is (`inquiry`). Keeping suppliers abroad out of the question is only tested.
 - The assemblies that are found to fall are just those that qualify before and not after, with their shares under both (`impact`).
 - The lines behind the charts have each part once, with its cost, origin, component and number of cars, and add up to the same value and regional value as the car's verdict used (`ledger`).
 - A band has just the margins between its edges, and those beyond an end of the axis that it touches. A filter keeps just the lines that match it, except in its own chart. Each label has one bar, which adds up just its own lines, origin by origin (`band`, `breakdown`).
@@ -69,7 +72,10 @@ The lanes, the impact panel, the spending charts and the currency panel have to 
 
 - That each view passes the rules the right models and conditions, and shows their answers.
 - The agreement's percentages and countries, the currencies' effects, the shape of the parts tree, and the order of lists other than the lanes.
+- That the warning is three months, and how the question is worded for each mix of suppliers.
+- The assemblies' meters and the currencies' dots.
 - The lengths of bars, stems and columns, in a few fixed states only, and the brush's gestures.
+- That both stakes fit on a phone, that a sheet's close button stays in its corner, and that the slider's thumbs are under the band's edges.
 - That no text is cut off at widths from 360 to 1,440 pixels, and that the keyboard can reach what the tooltips say.
 
 Other tests cover the wording of numbers, the reading of the rates, and what the page takes for granted about its data, such as that no supplier abroad has a declaration.
