@@ -38,6 +38,27 @@ The brief left these open, and they've since been settled:
 - A currency's line is its published rates, and its dot is the rate in force, with any what-if. The dot stops at the drawing's edge, 13.5% from the first rate, though the figure beside it doesn't.
 - A currency's effect is found by putting it alone back to its January 2025 rate. The effects don't add up, since several can tip the same assembly.
 
+### The sourcing plan
+
+These always hold:
+
+- No allowed choice has a lower outlay than the one that the search finds.
+- Net saving is exactly duty saved less extra parts cost, and a car never has both an old part and its replacement.
+- With "Apply the plan" off, or an empty plan, every other figure is for the cars on record.
+
+The rest of its rules:
+
+- An offer is open to each model that, on record, buys that part from someone else. A second offer for a model's part replaces the first.
+- The new part takes the old one's place, and is made in its supplier's country. Its price is the old one with the premium, converted to that supplier's currency at January 2025's published rates, and rounded down once to a whole unit. Rules 1 to 5 then apply.
+- A model's outlay is a month's parts, rounded once to the nearest euro, plus the duty that it owes. Net saving is the fall in outlay. The panel has the greatest first, and ties are in the fleet's order.
+- An offer on a sheet gives the margin, and the change in net saving, that a click would bring. For one that's ticked, that's what unticking it would bring.
+- The panel, the offers and the search use the month and what-ifs on show. They ignore the brush, the filters, the picked suppliers and the switch.
+- The search replaces the plan, which then stays as it is. Each model gets the choice of offers, or none, with the least outlay. On a tie, fewer offers win, and then lower numbers, compared from the lowest up: 1 and 8 beat 2 and 4.
+- The cushion is 0 to 5 whole points. Above 0, only choices with at least that margin are allowed, unless a model has none, when all of its choices are. While it's above 0, the panel names every model whose planned margin is under it, with or without an offer or a search.
+- While the switch is on, every other figure, chart, stake and sheet is for the planned cars, in all 24 months. Ticking an offer or searching turns it on, and unticking leaves it as it is. Clearing the plan turns it off. So does "Back to the records", which keeps the plan and the cushion.
+- The browser keeps the plan, and its tabs share it. Each opens with the switch off and the cushion at 0.
+- Anything saved that can't be read, or isn't an open offer, is dropped, and the rest is kept. Of two saved offers for one part, the higher number stays.
+
 ## What's proved
 
 These hold for every tree of parts, set of rates and list of declarations. A sum that's too large for 64 bits panics instead, which takes a car worth some €90 million, or a chart's bar of €9 billion.
