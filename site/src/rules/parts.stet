@@ -5,8 +5,16 @@ import ./money { Currency }
 // A price is in whole units of the currency that the supplier bills in.
 pub type Price = Int where 1 <= it <= 100_000_000
 
-// The price is for as many of the part as one car needs at this place in its tree.
-pub data Part { name: Text, supplier: Text, made_in: Country, currency: Currency, price: Price }
+// The price is for as many of the part as one car needs at this place in its tree. A part that
+// comes from an offer has the supplier that it was taken from in `in_place_of`.
+pub data Part {
+  name: Text,
+  supplier: Text,
+  made_in: Country,
+  currency: Currency,
+  price: Price,
+  in_place_of: Text? = none,
+}
 
 // An assembly has no price of its own, so there's no second copy of a cost to count by mistake.
 pub type Item = part(Part) | assembly(name: Text, items: List<Item>)

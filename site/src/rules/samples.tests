@@ -2,6 +2,7 @@
 import ./agreement { Country }
 import ./conditions { Conditions }
 import ./money { Currency, one_euro }
+import ./offers { Choice, Offer }
 import ./parts { Item, Model, Part, Price }
 
 // Every currency is worth a euro.
@@ -31,4 +32,29 @@ pub fn electric_car() -> Model {
   battery = Item.assembly("Battery", [cells, imported(1000)])
   body = Item.assembly("Body", [part("Birch", 3000), part("Cedar", 1000)])
   car("Electric", [battery, body, imported(2000)])
+}
+
+// An offer of the part that `part` makes for the supplier `from`.
+pub fn offer_of(
+  number: Int,
+  from: Str,
+  supplier: Str,
+  premium: Int,
+  made_in: Country = :poland,
+) -> Offer {
+  Offer {
+    number,
+    part: "{from} part",
+    supplier,
+    made_in,
+    currency: :euro,
+    premium,
+    quotes: [10_000_000; 9],
+  }
+}
+
+pub fn taking_each(offers: [Offer]) -> Choice {
+  var choice = Choice()
+  for offer in offers { choice = choice.taking(offer) }
+  choice
 }
