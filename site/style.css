@@ -40,7 +40,8 @@ main { max-width: 110rem; margin-inline: auto; padding: 0.4rem var(--page-gutter
   grid-template-areas:
     "margins suppliers countries"
     "margins suppliers components"
-    "currencies currencies watchlist";
+    "currencies currencies watchlist"
+    "plan plan plan";
   gap: 0.8rem;
   margin-top: 0.4rem;
 }
@@ -50,11 +51,13 @@ main { max-width: 110rem; margin-inline: auto; padding: 0.4rem var(--page-gutter
   grid-template-areas:
     "margins suppliers impact"
     "countries components watchlist"
-    "currencies currencies currencies";
+    "currencies currencies currencies"
+    "plan plan plan";
 }
 
 .currencies { grid-area: currencies; }
 .watchlist { grid-area: watchlist; }
+.plan { grid-area: plan; }
 .impact { grid-area: impact; }
 .margins { grid-area: margins; }
 .by-supplier { grid-area: suppliers; }
@@ -68,7 +71,8 @@ main { max-width: 110rem; margin-inline: auto; padding: 0.4rem var(--page-gutter
       "margins suppliers"
       "countries components"
       "currencies currencies"
-      "watchlist watchlist";
+      "watchlist watchlist"
+      "plan plan";
   }
 
   .board:has(.impact) {
@@ -77,7 +81,8 @@ main { max-width: 110rem; margin-inline: auto; padding: 0.4rem var(--page-gutter
       "impact impact"
       "countries components"
       "currencies currencies"
-      "watchlist watchlist";
+      "watchlist watchlist"
+      "plan plan";
   }
 }
 

@@ -7,6 +7,7 @@ import ./views/impact_panel { ImpactPanel }
 import ./views/margins { Margins }
 import ./views/masthead { Masthead }
 import ./views/model_sheet { ModelSheet }
+import ./views/plan_panel { PlanPanel }
 import ./views/spending { Key, Spending }
 import ./views/supplier_chart { SupplierChart }
 import ./views/terms { Terms }
@@ -34,6 +35,7 @@ view Page() {
         <Spending facet={:component} title="Components"/>
         <Currencies/>
         <Watchlist/>
+        <PlanPanel/>
       </div>
       <Terms/>
     </main>

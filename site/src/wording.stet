@@ -62,7 +62,9 @@ fn sign(number: Int) -> Str {
   if number < 0 { "−" } else { "+" }
 }
 
-pub fn euros(amount: Int) -> Text { "€{amount.with_commas()}" }
+pub fn euros(amount: Int) -> Text {
+  "{if amount < 0 { "−" } else { "" }}€{amount.abs().with_commas()}"
+}
 
 // A sum for a chart, where there's no room for all its digits.
 pub fn short_euros(amount: Int) -> Text {

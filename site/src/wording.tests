@@ -21,6 +21,7 @@ test signed {
 }
 
 test euros {
+  -14_400    => "−€14,400"
   0          => "€0"
   14_797_150 => "€14,797,150"
 }

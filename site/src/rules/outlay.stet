@@ -1,4 +1,5 @@
 // What a model costs in a month, and what a choice of offers would do to that.
+import fields
 import ./conditions { Conditions }
 import ./content { content_of, margin_of, value_of }
 import ./duty { bill, duty_owed }
@@ -28,6 +29,8 @@ pub data Appraisal {
   duty_saved: Int,
   net_saving: Int,
 }
+
+pub Appraisal is fields.Fields
 
 pub fn appraise(model: Model, choice: Choice, under: Conditions) -> Appraisal {
   spec after = planned(model, choice)

@@ -25,3 +25,16 @@ pub fn margins(tab: BrowserTab) -> List<Text> { rows(tab, [".lane .name", ".lane
 pub fn supplier_rows(tab: BrowserTab) -> List<Text> {
   tab.texts(css(".by-supplier tr:has(.label)"))
 }
+
+pub fn plan_rows(tab: BrowserTab) -> List<Text> { tab.texts(css(".planned tbody tr")) }
+
+pub fn plan_totals(tab: BrowserTab) -> Text { tab.texts(css(".plan .totals dd")).join(" ") }
+
+// Each row's model and the numbers of its offers, as in "Plover 1 8".
+pub fn plan_offers(tab: BrowserTab) -> List<Text> {
+  (names, taken) = (tab.texts(css(".planned .name")), tab.texts(css(".planned .taken")))
+  List.filled_by(names.size, at => {
+    numbers = taken[at].words().list().filter_map(word => word.strip_suffix(".").map(it => Text(it)))
+    "{names[at]} {numbers.join(" ")}"
+  })
+}

@@ -1,0 +1,41 @@
+// A sourcing plan, which says what offers each model takes.
+import ./conditions { Conditions }
+import ./offers { Choice, Offer }
+import ./parts { Model }
+import ./search { Cushion, cheapest }
+
+// A model's name and an offer's number.
+pub data Pick { model: Text, offer: Int }
+
+pub data Plan { picks: List<Pick> = [] }
+
+pub fn open_to(model: Model, offers: [Offer]) -> List<Offer> {
+  offers.filter(offer => offer.is_open_to(model))
+}
+
+pub fn Plan.choice_for(self, model: Model, offers: [Offer]) -> Choice {
+  // Whatever the picks say, a model takes only offers that are open to it.
+  claim every offer in result.offers {
+    offers.has(offer)
+      and offer.is_open_to(model)
+      and @picks.has(Pick { model: model.name, offer: offer.number })
+  }
+
+  var choice = Choice()
+  for offer in open_to(model, offers) {
+    if @picks.has(Pick { model: model.name, offer: offer.number }) { choice = choice.taking(offer) }
+  }
+
+  choice
+}
+
+fn Plan.set(edit self, model: Model, choice: Choice) {
+  @picks.retain(pick => pick.model != model.name)
+  @picks.append(choice.offers.map(offer => Pick { model: model.name, offer: offer.number }))
+}
+
+pub fn cheapest_plan(models: [Model], offers: [Offer], under: Conditions, cushion: Cushion) -> Plan {
+  var plan = Plan {}
+  for model in models { plan.set(model, cheapest(model, open_to(model, offers), under, cushion)) }
+  plan
+}

@@ -1,0 +1,22 @@
+// The sourcing plan.
+import ../data/fleet { models }
+import ../data/offer_table { all_offers }
+import ../rules/conditions { Conditions }
+import ../rules/offers { Choice }
+import ../rules/parts { Model }
+import ../rules/plan { Plan, cheapest_plan }
+import ../rules/search { Cushion }
+
+// A model as it is on record, and the offers that the plan has for it.
+pub data Entry { model: Model, choice: Choice }
+
+var current = Plan {}
+
+pub live entries =
+  models.map(model => Entry { model, choice: @current.choice_for(model, all_offers) })
+
+pub fn find_cheapest(under: Conditions, cushion: Cushion) {
+  @current = cheapest_plan(models, all_offers, under, cushion)
+}
+
+pub fn clear() { @current = Plan {} }

@@ -1,0 +1,1 @@
+.clear, .on_edge, .failing { color: var(--tone-text); font-weight: 600; }

@@ -1,0 +1,124 @@
+// The sourcing plan's figures for each model, and the search for the cheapest plan.
+import fields
+import extra/data_table { column }
+import ../rules/outlay { Appraisal, appraise }
+import ../rules/search { Cushion, is_under, max_cushion }
+import ../state/outlook
+import ../state/planning { Entry }
+import ../wording { euros, in_a_list, month_name, points }
+import ./plan_figures { Margin, Saving }
+
+pub data Row { name: Text, offers: List<Text>, figures: Appraisal }
+pub Row is fields.Fields
+
+const columns = [
+  column("name", "Model", sortable: false),
+  column("offers", "Offers", cell_class: "wrap", has_data: false),
+  column("figures.margin_without", "Margin without", sortable: false),
+  column("figures.margin_with", "Margin with", sortable: false),
+  column("figures.extra_cost", "Extra parts cost", sortable: false),
+  column("figures.duty_saved", "Duty saved", sortable: false),
+  column("figures.net_saving", "Net saving", sortable: false),
+]
+
+fn row_for(entry: Entry) -> Row {
+  Row {
+    name: entry.model.name,
+    offers: entry.choice.offers.sorted_by(it => it.number).map(it => "{it.number}. {it.part}"),
+    figures: appraise(entry.model, entry.choice, outlook.under),
+  }
+}
+
+pub view PlanPanel() {
+  var cushion: Cushion = 0
+  live rows = planning.entries
+    .filter(entry => not entry.choice.offers.is_empty())
+    .map(entry => row_for(entry))
+    .sorted_by(row => -row.figures.net_saving)
+
+  <section class="panel plan" aria-label="Sourcing plan">
+    <header>
+      <div class="title">
+        <h2>"Sourcing plan"</h2>
+        <p>
+          "What other suppliers' offers would save in {month_name(outlook.month.date)}, for the whole fleet."
+        </p>
+      </div>
+      <div class="controls">
+        <label>
+          "Cushion"
+          <input type="range" aria-label="Cushion" min="0" max={max_cushion} value={edit @cushion}/>
+          <strong>{@cushion.with_noun("point", "points")}</strong>
+        </label>
+        <button class="primary" on.click={planning.find_cheapest(outlook.under, @cushion)}>
+          "Find the cheapest plan"
+        </button>
+        <button on.click={planning.clear()}>"Clear the plan"</button>
+      </div>
+    </header>
+    if not @rows.is_empty() { <Totals rows={@rows}/> }
+    if @cushion > 0 { <UnderCushion cushion={@cushion}/> }
+    if @rows.is_empty() {
+      <p class="nothing">
+        "The plan is empty. Tick an offer on a model's sheet, or find the cheapest plan."
+      </p>
+    } else {
+      <Rows rows={@rows}/>
+    }
+  </section>
+}
+
+view Totals(rows: List<Row>) {
+  <dl class="totals" aria-label="Totals">
+    <div>
+      <dt>"Extra parts cost"</dt>
+      <dd>{euros(rows.sum(row => row.figures.extra_cost))}</dd>
+    </div>
+    <div>
+      <dt>"Duty saved"</dt>
+      <dd>{euros(rows.sum(row => row.figures.duty_saved))}</dd>
+    </div>
+    <div>
+      <dt>"Net saving"</dt>
+      <dd><Saving amount={rows.sum(row => row.figures.net_saving)}/></dd>
+    </div>
+  </dl>
+}
+
+// A model with no offer has no row, but it can be under the cushion too.
+view UnderCushion(cushion: Cushion) {
+  live short = planning.entries
+    .filter(it => is_under(cushion, it.model, it.choice, outlook.under))
+    .map(
+      it => "{it.model.name} ({points(appraise(it.model, it.choice, outlook.under).margin_with)})"
+    )
+
+  <p class="under-cushion" class.on_edge={not @short.is_empty()} class.clear={@short.is_empty()}>
+    if @short.is_empty() {
+      "No model is under the cushion."
+    } else {
+      <strong>"Under the cushion: "</strong>
+      {in_a_list(@short)}
+    }
+  </p>
+}
+
+view Rows(rows: List<Row>) {
+  live table = data_table.table(rows, row => row.name, columns)
+
+  <data_table.Table table={@table} label="Planned models" class="planned">
+    view cell(row, field) {
+      match field {
+        "name" => <span class="name">{row.name}</span>
+        "offers" => <span class="taken">
+          for offer in row.offers { <span>{offer}</span> }
+        </span>
+        "figures.margin_without" => <Margin margin={row.figures.margin_without}/>
+        "figures.margin_with" => <Margin margin={row.figures.margin_with}/>
+        "figures.extra_cost" => "{euros(row.figures.extra_cost)}"
+        "figures.duty_saved" => "{euros(row.figures.duty_saved)}"
+        else => <Saving amount={row.figures.net_saving}/>
+      }
+    }
+  </data_table.Table>
+}
