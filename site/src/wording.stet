@@ -42,10 +42,11 @@ pub fn change(amount: F64, places: Int = 2) -> Text {
 }
 
 // Lists what differs from the records, and is empty if nothing does.
-pub fn what_if_text(what_if: WhatIf) -> Text {
+pub fn what_if_text(what_if: WhatIf, is_planned: Bool) -> Text {
   moved = Currency.all.filter(currency => what_if.shifts[Int(currency)] != 0)
   var changes = moved.map(currency => "{currency.code} {signed(what_if.shifts[Int(currency)])}%")
   if what_if.threshold != car_threshold { changes.push("threshold {what_if.threshold}%") }
+  if is_planned { changes.insert(0, "the sourcing plan") }
   changes.join(", ")
 }
 

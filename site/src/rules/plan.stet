@@ -1,6 +1,6 @@
 // A sourcing plan, which says what offers each model takes.
 import ./conditions { Conditions }
-import ./offers { Choice, Offer }
+import ./offers { Choice, Offer, planned }
 import ./parts { Model }
 import ./search { Cushion, cheapest }
 
@@ -27,6 +27,15 @@ pub fn Plan.choice_for(self, model: Model, offers: [Offer]) -> Choice {
   }
 
   choice
+}
+
+// The cars that the page's figures are for.
+pub fn Plan.cars(self, models: [Model], offers: [Offer], is_applied: Bool) -> List<Model> {
+  claim if not is_applied or @picks.is_empty() { result == models }
+  claim if is_applied { result == models.map(it => planned(it, @choice_for(it, offers))) }
+
+  if not is_applied { return models }
+  models.map(model => planned(model, @choice_for(model, offers)))
 }
 
 fn Plan.set(edit self, model: Model, choice: Choice) {

@@ -1,8 +1,12 @@
 // The model whose details are open.
 import ../rules/parts { Model }
+import ./planning
 
-pub var opened: Model? = none
+// Only its name is kept, since its parts can change while it's open.
+var name: Text? = none
 
-pub fn open(model: Model) { @opened = model }
+pub live opened: Model? = planning.cars.first_where(model => @name == model.name)
 
-pub fn close() { @opened = none }
+pub fn open(model: Model) { @name = model.name }
+
+pub fn close() { @name = none }

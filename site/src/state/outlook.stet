@@ -1,21 +1,21 @@
 // The month that's on show, and the conditions that every car is judged under.
-import ../data/fleet { models }
 import ../data/rates { months }
 import ../data/suppliers { filings }
 import ../rules/agreement { Percent }
 import ../rules/money { Currency }
 import ../rules/ranking { ranked }
 import ../rules/scenario { Shift, WhatIf, conditions_in }
+import ./planning
 
 pub var month_index = months.size - 1
 pub var is_playing = false
 pub var what_if = WhatIf {}
 
-pub live is_supposing = @what_if != WhatIf {}
+pub live is_supposing = @what_if != WhatIf {} or planning.is_applied
 pub live history = months.map(it => conditions_in(it, filings, @what_if))
 pub live month = months[@month_index]
 pub live under = @history[@month_index]
-pub live lineup = ranked(models, @under)
+pub live lineup = ranked(planning.cars, @under)
 
 pub fn show_month(index: Int) {
   @is_playing = false

@@ -1,4 +1,4 @@
-// The sourcing plan.
+// The sourcing plan, and the cars that are on show with it or without it.
 import ../data/fleet { models }
 import ../data/offer_table { all_offers }
 import ../rules/conditions { Conditions }
@@ -11,12 +11,20 @@ import ../rules/search { Cushion }
 pub data Entry { model: Model, choice: Choice }
 
 var current = Plan {}
+pub var is_applied = false
 
+pub live cars = @current.cars(models, all_offers, @is_applied)
 pub live entries =
   models.map(model => Entry { model, choice: @current.choice_for(model, all_offers) })
 
 pub fn find_cheapest(under: Conditions, cushion: Cushion) {
   @current = cheapest_plan(models, all_offers, under, cushion)
+  @is_applied = true
 }
 
-pub fn clear() { @current = Plan {} }
+pub fn clear() {
+  @current = Plan {}
+  @is_applied = false
+}
+
+pub fn set_applied(is_on: Bool) { @is_applied = is_on }

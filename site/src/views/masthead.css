@@ -26,6 +26,14 @@ h1 { margin: 0.1rem 0 0.2rem; font-size: 1.6rem; letter-spacing: -0.02em; }
 .figures dt, .figures dd { margin: 0; color: #b2c7c5; font-size: 0.8rem; line-height: 1.3; }
 .figures dt + dd { color: #f1f6f4; font-size: 1.6rem; font-weight: 650; letter-spacing: -0.02em; }
 
+.applied {
+  margin: 0;
+  padding: 0.3rem calc(max(0rem, 50% - 55rem) + var(--page-gutter));
+  background: #2c4aad;
+  color: white;
+  font-size: 0.85rem;
+}
+
 /* It floats, so that appearing doesn't move the slider that's being dragged. */
 .what-if {
   position: fixed;

@@ -3,11 +3,17 @@ import ../rules/content { margin_of }
 import ../rules/duty { duty_at_stake, duty_owed }
 import ../rules/ranking { edge_points, verdict_for }
 import ../state/outlook
+import ../state/planning
 import ../wording { short_euros, what_if_text }
 import ./timeline { DutyTimeline }
 import ./watchlist
 
 pub view Masthead() {
+  fn go_back_to_records() {
+    outlook.reset_what_if()
+    planning.set_applied(false)
+  }
+
   <header class="masthead">
     <div class="titles">
       <p class="eyebrow">"Tessel Motors · Northern Arc Agreement"</p>
@@ -17,10 +23,16 @@ pub view Masthead() {
     <Figures/>
     <DutyTimeline/>
   </header>
+  if planning.is_applied {
+    <p class="applied">
+      <strong>"The sourcing plan is applied."</strong>
+      " These figures are for the planned cars, and not for those on record."
+    </p>
+  }
   if outlook.is_supposing {
     <aside class="what-if" aria-label="What-if">
-      <p><strong>"Every figure supposes "</strong>{what_if_text(outlook.what_if)}</p>
-      <button class="small" on.click={outlook.reset_what_if()}>"Back to the records"</button>
+      <p><strong>"Every figure supposes "</strong>{what_if_text(outlook.what_if, planning.is_applied)}</p>
+      <button class="small" on.click={go_back_to_records()}>"Back to the records"</button>
     </aside>
   }
 }

@@ -11,6 +11,7 @@ import ../rules/ranking { verdict_for }
 import ../state/inspecting
 import ../state/outlook
 import ../state/picking
+import ../state/planning
 import ../wording { euros, month_name, percent, points, what_if_text }
 import ./currency_effects { ModelCurrencies }
 import ./parts_tree { PartsTree }
@@ -25,7 +26,9 @@ pub view ModelSheet(model: Model) {
       <span class="verdict-badge">{@verdict.label}</span>
       <span class="muted">
         {month_name(outlook.month.date)}
-        if outlook.is_supposing { ", supposing {what_if_text(outlook.what_if)}" }
+        if outlook.is_supposing {
+          ", supposing {what_if_text(outlook.what_if, planning.is_applied)}"
+        }
       </span>
       <button class="ghost icon" aria-label="Close" on.click={inspecting.close()}>
         <Icon name={icons.x}/>

@@ -8,7 +8,7 @@
 .what { display: flex; flex-wrap: wrap; align-items: baseline; gap: 0 0.5rem; padding-block: 0.15rem; line-height: 1.2; white-space: normal; }
 .what small { color: var(--muted-foreground); font-size: 0.75rem; }
 .what .verdict { color: var(--tone-text); }
-.what .turn { padding: 0.1rem 0.35rem; border-radius: 4px; background: var(--brush-soft); color: var(--foreground); }
+.what .turn, .what .replaced { padding: 0.1rem 0.35rem; border-radius: 4px; background: var(--brush-soft); color: var(--foreground); }
 .how { display: flex; align-items: center; gap: 0.4rem; }
 .part .how { color: var(--muted-foreground); }
 .swatch { width: 11px; height: 11px; border-radius: 3px; }

@@ -79,6 +79,9 @@ view PartRow(line: Line) {
   <span class="branch part">
     <span class="what">
       {part.name} <small>"{part.supplier} · {part.made_in.label} · {price}"</small>
+      if part.in_place_of is some(supplier) {
+        <small class="replaced">"In place of the part from {supplier}"</small>
+      }
     </span>
     <span class="how"><span class="swatch {line.origin.name}"></span>{line.origin.label}</span>
     <span class="cost">{euros(to_euros(line.cost))}</span>

@@ -54,6 +54,15 @@ pub view PlanPanel() {
           "Find the cheapest plan"
         </button>
         <button on.click={planning.clear()}>"Clear the plan"</button>
+        <label>
+          <input
+            type="checkbox"
+            role="switch"
+            checked={planning.is_applied}
+            on.change={planning.set_applied(checked)}
+          />
+          "Apply the plan"
+        </label>
       </div>
     </header>
     if not @rows.is_empty() { <Totals rows={@rows}/> }

@@ -1,19 +1,19 @@
 // Charts with a column for each month, which also choose the month that's on show.
 import icons { Icon }
-import ../data/fleet { models }
 import ../data/rates { months }
 import ../rules/content { margin_of }
 import ../rules/duty { duty_owed }
 import ../rules/parts { Model }
 import ../rules/ranking { Verdict, verdict_for }
 import ../state/outlook
+import ../state/planning
 import ../wording { month_name, points, short_euros, short_month }
 
 data Reading { value: Int, text: Text, tone: Verdict }
 
 pub view DutyTimeline() {
   live readings = outlook.history.map(under => {
-    owed = duty_owed(models, under)
+    owed = duty_owed(planning.cars, under)
     Reading { value: owed, text: short_euros(owed), tone: :failing }
   })
 
