@@ -2,11 +2,13 @@ import widgets/tooltips { Tooltips }
 import ./state/inspecting
 import ./state/outlook
 import ./state/picking
+import ./state/planning
 import ./views/currencies { Currencies }
 import ./views/impact_panel { ImpactPanel }
 import ./views/margins { Margins }
 import ./views/masthead { Masthead }
 import ./views/model_sheet { ModelSheet }
+import ./views/offer_list { OfferList }
 import ./views/plan_panel { PlanPanel }
 import ./views/spending { Key, Spending }
 import ./views/supplier_chart { SupplierChart }
@@ -21,6 +23,12 @@ claim never uses outlook.toggle_play except [DutyTimeline]
 claim never uses outlook.set_shift except [ShiftSlider]
 claim never uses outlook.set_threshold except [ThresholdSlider]
 claim never uses outlook.reset_what_if except [Masthead]
+
+// Nor does anything but its own controls change the plan or its switch.
+claim never uses planning.toggle except [OfferList]
+claim never uses planning.find_cheapest except [PlanPanel]
+claim never uses planning.clear except [PlanPanel]
+claim never uses planning.set_applied except [PlanPanel, Masthead]
 
 view Page() {
   <div class="app">

@@ -43,6 +43,11 @@ fn Plan.set(edit self, model: Model, choice: Choice) {
   @picks.append(choice.offers.map(offer => Pick { model: model.name, offer: offer.number }))
 }
 
+pub fn Plan.toggle(edit self, model: Model, offers: [Offer], offer: Offer) {
+  choice = @choice_for(model, offers).toggled(offer)
+  @set(model, choice)
+}
+
 pub fn cheapest_plan(models: [Model], offers: [Offer], under: Conditions, cushion: Cushion) -> Plan {
   var plan = Plan {}
   for model in models { plan.set(model, cheapest(model, open_to(model, offers), under, cushion)) }

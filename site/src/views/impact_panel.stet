@@ -1,10 +1,9 @@
 // What would happen to the whole fleet if the picked suppliers' declarations changed.
 import icons { Icon }
-import ../data/suppliers { filings, supplier_named }
+import ../data/suppliers { supplier_named }
 import ../rules/agreement { assembly_threshold }
 import ../rules/breakdown { bars }
 import ../rules/content { margin_of, qualifies }
-import ../rules/declarations { status_of }
 import ../rules/duty { monthly_duty }
 import ../rules/impact { Fall }
 import ../rules/ledger { lines_of }
@@ -14,8 +13,9 @@ import ../state/brushing
 import ../state/inspecting
 import ../state/outlook
 import ../state/picking
-import ../wording { euros, points, short_euros, status_text, who }
+import ../wording { euros, points, short_euros, who }
 import ./spending { Stack, split_of }
+import ./standing { Standing }
 
 live turned = picking.asked.turned(outlook.lineup)
 live shaken = picking.asked.shaken(outlook.lineup)
@@ -52,11 +52,7 @@ view Heading() {
       country = supplier_named(name).country
       <p class="who">
         if picking.picked.size > 1 { "{name} · " } else { "{country.label} · " }
-        if country.is_in_region {
-          {status_text(status_of(filings, name, outlook.month.date))}
-        } else {
-          "Outside the region"
-        }
+        <Standing supplier={name}/>
       </p>
     }
   </header>

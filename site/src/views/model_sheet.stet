@@ -14,6 +14,7 @@ import ../state/picking
 import ../state/planning
 import ../wording { euros, month_name, percent, points, what_if_text }
 import ./currency_effects { ModelCurrencies }
+import ./offer_list { OfferList }
 import ./parts_tree { PartsTree }
 import ./timeline { MarginTimeline }
 
@@ -35,6 +36,7 @@ pub view ModelSheet(model: Model) {
       </button>
     </header>
     <Facts model={model}/>
+    <OfferList name={model.name}/>
     <div class="halves">
       <div class="half">
         <MarginTimeline model={model}/>

@@ -3,6 +3,7 @@ import fields
 import extra/data_table { column }
 import ../rules/outlay { Appraisal, appraise }
 import ../rules/search { Cushion, is_under, max_cushion }
+import ../state/inspecting
 import ../state/outlook
 import ../state/planning { Entry }
 import ../wording { euros, in_a_list, month_name, points }
@@ -118,7 +119,13 @@ view Rows(rows: List<Row>) {
   <data_table.Table table={@table} label="Planned models" class="planned">
     view cell(row, field) {
       match field {
-        "name" => <span class="name">{row.name}</span>
+        "name" => <button
+          class="plain name"
+          aria-label="Offers for the {row.name}"
+          on.click={inspecting.open(planning.entry_for(row.name).model)}
+        >
+          {row.name}
+        </button>
         "offers" => <span class="taken">
           for offer in row.offers { <span>{offer}</span> }
         </span>

@@ -38,3 +38,5 @@ pub fn plan_offers(tab: BrowserTab) -> List<Text> {
     "{names[at]} {numbers.join(" ")}"
   })
 }
+
+pub fn offer_tick(number: Int) -> Text { css("[data-offer='{number}']") }

@@ -1,0 +1,83 @@
+// The offers that are open to a model, for its sheet.
+import fields
+import extra/data_table { column }
+import ../data/offer_table { all_offers }
+import ../rules/offers { Offer }
+import ../rules/outlay { appraise }
+import ../rules/plan { open_to }
+import ../state/outlook
+import ../state/planning { Entry }
+import ../wording { signed }
+import ./plan_figures { Margin, Saving }
+import ./standing { Standing }
+
+// `place` is the offer's among those that are open. The figures are what a click would bring.
+pub data Row { place: Int, premium: Int, margin: Int, gain: Int }
+pub Row is fields.Fields
+
+const columns = [
+  column("offer", "Offer", cell_class: "wrap", has_data: false),
+  column("standing", "Standing", cell_class: "wrap", has_data: false),
+  column("premium", "Premium", sortable: false),
+  column("margin", "Margin if clicked", sortable: false),
+  column("gain", "Change in net saving", sortable: false),
+]
+
+fn rows_for(entry: Entry, open: [Offer]) -> List<Row> {
+  now = appraise(entry.model, entry.choice, outlook.under)
+  List.filled_by(open.size, place => {
+    clicked = appraise(entry.model, entry.choice.toggled(open[place]), outlook.under)
+    Row {
+      place,
+      premium: open[place].premium,
+      margin: clicked.margin_with,
+      gain: clicked.net_saving - now.net_saving,
+    }
+  })
+}
+
+// This goes by the car on record, whichever one the rest of the sheet is for.
+pub view OfferList(name: Str) {
+  live entry = planning.entry_for(name)
+  live open = open_to(@entry.model, all_offers)
+  live rows = rows_for(@entry, @open)
+  live table = data_table.table(@rows, row => "{row.place}", columns)
+
+  <section class="offer-list">
+    <h3>
+      "Offers"
+      <small>
+        "A tick adds one to the sourcing plan. The figures are what a click would bring."
+      </small>
+    </h3>
+    <data_table.Table table={@table} label="Offers" class="offers">
+      view cell(row, field) {
+        offer = @open[row.place]
+        match field {
+          "offer" => <Tick entry={@entry} offer={offer}/>
+          "standing" => <span
+            class="standing"
+            class.lacking={not outlook.under.declared.has(offer.supplier)}
+          >
+            <Standing supplier={offer.supplier}/>
+          </span>
+          "premium" => "{signed(row.premium)}%"
+          "margin" => <Margin margin={row.margin}/>
+          else => <Saving amount={row.gain}/>
+        }
+      }
+    </data_table.Table>
+  </section>
+}
+
+view Tick(entry: Entry, offer: Offer) {
+  <label>
+    <input
+      type="checkbox"
+      data-offer={offer.number}
+      checked={entry.choice.offers.has(offer)}
+      on.change={planning.toggle(entry.model, offer)}
+    />
+    <span><strong>"{offer.number}. {offer.part}"</strong> " from {offer.supplier}"</span>
+  </label>
+}
