@@ -1,4 +1,5 @@
 // A sourcing plan, which says what offers each model takes.
+import json { Json }
 import ./conditions { Conditions }
 import ./offers { Choice, Offer, planned }
 import ./parts { Model }
@@ -6,8 +7,10 @@ import ./search { Cushion, cheapest }
 
 // A model's name and an offer's number.
 pub data Pick { model: Text, offer: Int }
+pub Pick is Json
 
 pub data Plan { picks: List<Pick> = [] }
+pub Plan is Json
 
 pub fn open_to(model: Model, offers: [Offer]) -> List<Offer> {
   offers.filter(offer => offer.is_open_to(model))
@@ -53,3 +56,15 @@ pub fn cheapest_plan(models: [Model], offers: [Offer], under: Conditions, cushio
   for model in models { plan.set(model, cheapest(model, open_to(model, offers), under, cushion)) }
   plan
 }
+
+// The picks are read one at a time, so that a bad one doesn't take the others with it.
+pub fn read_plan(text: Str, models: [Model], offers: [Offer]) -> Plan? {
+  unread = try json.try_decode<Unread>(text)
+  saved = Plan { picks: unread.picks.filter_map(pick => json.try_decode<Pick>(pick.text())) }
+  var plan = Plan {}
+  for model in models { plan.set(model, saved.choice_for(model, offers)) }
+  plan
+}
+
+data Unread { picks: List<json.RawJson> }
+Unread is Json
