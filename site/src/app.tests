@@ -1,7 +1,8 @@
 // The figures in the views' tests were worked out apart from this code. reference/ has such a
 // calculation, which is compared with the page in these states and in many others.
-import test_tabs { css, open_tab }
+import test_tabs { css, open_blank_tab, open_tab }
 import ./reference/sheet_panels { open_every_branch }
+import ./views/reading { headline_figures, offer_tick, plan_offers }
 
 with test_tabs
 
@@ -53,7 +54,12 @@ test "no text is cut off, at any width" {
   tab.resize(1440, height)
   tab.click("All")
   tab.click(css(".ending .all"))
-  tab.click("Open Avocet Hybrid")
+  if each(false, true) {
+    tab.type("Cushion", "5")
+    tab.click("Find the cheapest plan")
+  }
+
+  tab.click("Avocet Hybrid")
   open_every_branch(tab)
 
   var too_narrow = List<Int>()
@@ -63,6 +69,26 @@ test "no text is cut off, at any width" {
   }
 
   expect too_narrow == []
+}
+
+test "a plan can be made, applied and cleared by touch, on a small phone" {
+  set_time_limit(2m)
+  tab = open_blank_tab()
+  tab.add_touch_screen()
+  tab.resize(each(320, 390), 700)
+  tab.visit("/")
+  tab.tap("Find the cheapest plan")
+  tab.tap("Offers for the Plover")
+  tab.tap(offer_tick(1))
+  expect plan_offers(tab).has("Plover 8")
+  expect not tab.overflows_horizontally(css("dialog, .offers, .offers td"))
+  tab.tap("Close")
+  expect not tab.overflows_horizontally(css("html, .plan, .planned, .planned td"))
+  expect headline_figures(tab)[0] == "16 of 17"
+  tab.tap("Apply the plan")
+  expect headline_figures(tab)[0] == "11 of 17"
+  tab.tap("Clear the plan")
+  expect plan_offers(tab) == []
 }
 
 // A timeline's slider shows each column's figure, and the terms explain an assembly's share.

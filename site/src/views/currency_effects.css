@@ -7,6 +7,6 @@
 .clear .scale span { left: 50%; border-radius: 0 3px 3px 0; }
 
 ul { margin: 0; padding: 0; list-style: none; font-size: 0.85rem; }
-li { display: grid; grid-template-columns: 4rem 1fr 8rem; align-items: center; gap: 0.5rem; min-height: 1.5rem; margin: 0; }
+li { display: grid; grid-template-columns: 4rem 1fr minmax(0, 8rem); align-items: center; gap: 0.5rem; min-height: 1.5rem; margin: 0; }
 li .tipping { text-align: right; }
 .note { margin: 0.3rem 0 0; color: var(--muted-foreground); font-size: 0.75rem; }

@@ -50,7 +50,7 @@ pub view OfferList(name: Str) {
         "A tick adds one to the sourcing plan. The figures are what a click would bring."
       </small>
     </h3>
-    <data_table.Table table={@table} label="Offers" class="offers">
+    <data_table.Table table={@table} label="Offers" class="offers tiled">
       view cell(row, field) {
         offer = @open[row.place]
         match field {

@@ -6,7 +6,7 @@ header { display: flex; flex-wrap: wrap; align-items: center; justify-content: s
 .controls strong { width: 4rem; }
 [type="range"] { width: 7.5rem; min-height: 0; height: 1.3rem; margin: 0; }
 
-.totals { display: flex; flex-wrap: wrap; gap: 0.4rem 3rem; margin: 0; }
+.totals { display: flex; flex-wrap: wrap; gap: 0.4rem min(3rem, 6vw); margin: 0; }
 .totals dt { color: var(--muted-foreground); font-size: 0.8rem; }
 .totals dd { margin: 0; font-size: 1.45rem; font-weight: 600; line-height: 1.3; }
 
@@ -22,8 +22,13 @@ header { display: flex; flex-wrap: wrap; align-items: center; justify-content: s
 .planned :global(tr) { --row-background: var(--card); height: auto; }
 .planned :global(th) { background: var(--card); line-height: 1.15; white-space: normal; }
 
-@media (min-width: 48rem) {
+@media (width > 48rem) {
   .planned :global(td), .planned :global(th) { height: 2rem; padding: 0.2rem 0.5rem; }
+}
+
+/* A card has the margins on one line, and the sums on the next. */
+@media (max-width: 48rem) {
+  .planned :global(tbody td:nth-child(5)) { grid-column: 1; }
 }
 
 .name { font-weight: 600; }

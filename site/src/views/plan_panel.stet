@@ -116,7 +116,7 @@ view UnderCushion(cushion: Cushion) {
 view Rows(rows: List<Row>) {
   live table = data_table.table(rows, row => row.name, columns)
 
-  <data_table.Table table={@table} label="Planned models" class="planned">
+  <data_table.Table table={@table} label="Planned models" class="planned tiled">
     view cell(row, field) {
       match field {
         "name" => <button
