@@ -33,6 +33,9 @@ pub view Currencies() {
         <p>
           "The points that each one's move against the euro has won or lost the average brushed model. Moves are tried in whole percentages."
         </p>
+        <p class="cards-note">
+          "Rates are since {short_month(months[0].date)}, and “First to fail” is for the brushed models."
+        </p>
       </div>
       <ThresholdSlider/>
     </header>

@@ -113,3 +113,17 @@ test "the panel says which models can be first to fail, and how finely moves are
   tab.resize(770, 1080)
   expect not tab.overflows_horizontally(css(".rates th"))
 }
+
+// They were 187 pixels high while their labels wrapped.
+test "a currency's card is short, and has each label on one line" {
+  tab = open_tab("/")
+  note = "Rates are since Jan 2025, and “First to fail” is for the brushed models."
+  expect not tab.is_visible(note)
+  for width in [320, 390, 768] {
+    tab.resize(width, 800)
+    expect tab.is_visible(note) and not tab.overflows_horizontally(css(".rates, .rates td"))
+    expect tab.bounding_box(css(".rates tbody tr:first-child")).height < 125.0
+    labeled = tab.bounding_boxes(css(".rates tbody tr:first-child td:nth-child(n + 3)"))
+    expect labeled.size == 3 and labeled.all(cell => cell.height < 26.0)
+  }
+}
