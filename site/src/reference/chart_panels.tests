@@ -1,6 +1,5 @@
 // What the brush, and the supplier, country and component charts, have to say.
 import test_tabs { BrowserTab, css }
-import ../data/fleet { models }
 import ../data/suppliers { supplier_named }
 import ../views/reading { rows, supplier_rows }
 import ../wording { short_euros, signed }
@@ -8,7 +7,7 @@ import ./calculation { Fitted, covered_until, in_euros, region }
 import ./choices { Choices }
 
 pub fn expect_brush(tab: BrowserTab, chosen: Choices) {
-  brushed = chosen.brushed()
+  (models, brushed) = (chosen.cars(), chosen.brushed())
   is_whole = chosen.low == -20 and chosen.high == 20
   edges = if is_whole { "" } else { ", {signed(chosen.low)} to {signed(chosen.high)}" }
   expect tab.texts(css(".brushed")) == ["{brushed.size} of {models.size} models{edges}"]
@@ -55,7 +54,7 @@ pub fn expect_spending(tab: BrowserTab, chosen: Choices) {
 }
 
 pub fn expect_suppliers(tab: BrowserTab, chosen: Choices) {
-  (world, brushed) = (chosen.world(), chosen.brushed())
+  (world, models, brushed) = (chosen.world(), chosen.cars(), chosen.brushed())
   all = spending(brushed_parts(chosen, chosen.country, chosen.component), it => it.part.supplier)
   listed = all
     .filter(spend => spend.label.lower_ascii().contains(chosen.search))

@@ -7,7 +7,9 @@ import ../data/suppliers { Supplier }
 import ../rules/agreement { Country }
 import ../rules/money { Currency }
 import ../rules/parts { Model }
+import ../views/reading { offer_tick }
 import ./calculation { World, is_covered, months_after, region, world_in }
+import ./sourcing { after_click, best_choice, built_with, open_numbers }
 
 pub type Step =
   | month(index: Int)
@@ -22,6 +24,11 @@ pub type Step =
   | tick(supplier: Text)
   | chase(is_ending: Bool)
   | close_impact
+  | offer(model: Int, number: Int)
+  | cushion(points: Int)
+  | find_plan
+  | clear_plan
+  | switch_plan
 
 // The defaults are how the page opens.
 pub data Choices {
@@ -34,17 +41,33 @@ pub data Choices {
   component: Text? = none,
   search: Text = "",
   picked: List<Text> = [],
+  plan: Map<Text, List<Int>> = Map(),
+  is_applied: Bool = false,
+  cushion: Int = 0,
 }
 
-pub fn Choices.is_supposing(self) -> Bool { @threshold != 75 or @shifts.any(shift => shift != 0) }
+pub fn Choices.is_supposing(self) -> Bool {
+  @is_applied or @threshold != 75 or @shifts.any(shift => shift != 0)
+}
 
 pub fn Choices.world(self) -> World { @world_in(@month) }
 
 pub fn Choices.world_in(self, month: Int) -> World { world_in(month, @shifts, @threshold) }
 
+pub fn Choices.offers_of(self, model: Model) -> List<Int> { @plan.get(model.name) else [] }
+
+pub fn Choices.planned(self, model: Model) -> Model { built_with(model, @offers_of(model)) }
+
+// The car that the page's figures are for.
+pub fn Choices.car(self, model: Model) -> Model {
+  if @is_applied { @planned(model) } else { model }
+}
+
+pub fn Choices.cars(self) -> List<Model> { models.map(model => @car(model)) }
+
 pub fn Choices.lineup(self) -> List<Model> {
   world = @world()
-  models.sorted_by(model => world.margin(model))
+  @cars().sorted_by(model => world.margin(model))
 }
 
 // At an end of the axis, the brush also has the margins beyond it.
@@ -96,6 +119,7 @@ pub fn Choices.apply(edit self, step: Step, tab: BrowserTab) {
       tab.click("Back to the records")
       @threshold = 75
       @shifts = [0; 9]
+      @is_applied = false
     }
     :brush(low, high) => {
       // Neither thumb can pass the other.
@@ -126,7 +150,37 @@ pub fn Choices.apply(edit self, step: Step, tab: BrowserTab) {
       tab.click("Close the impact")
       @picked = []
     }
+    :offer(at, number) => {
+      tab.click(css(".lane .name", text: models[at].name))
+      @click_offer(models[at], number, tab)
+      tab.click("Close")
+    }
+    :cushion(points) => {
+      tab.type("Cushion", "{points}")
+      @cushion = points
+    }
+    :find_plan => {
+      tab.click("Find the cheapest plan")
+      @plan = Map.of(models, model => (model.name, best_choice(@world(), model, @cushion)))
+      @is_applied = true
+    }
+    :clear_plan => {
+      tab.click("Clear the plan")
+      @plan = Map()
+      @is_applied = false
+    }
+    :switch_plan => {
+      tab.click("Apply the plan")
+      @is_applied = not @is_applied
+    }
   }
+}
+
+// The model's sheet has to be open.
+pub fn Choices.click_offer(edit self, model: Model, number: Int, tab: BrowserTab) {
+  tab.click(offer_tick(number))
+  if not @offers_of(model).has(number) { @is_applied = true }
+  @plan[model.name] = after_click(@offers_of(model), number)
 }
 
 fn toggled(filter: Text?, label: Text, chart: Str, tab: BrowserTab) -> Text? {
@@ -160,6 +214,20 @@ pub fn random_step(edit rng: Rng) -> Step {
     12 | 13 => :chase(rng.chance(0.5))
     14 => :close_impact
     else => random_narrowing(edit rng)
+  }
+}
+
+// A step that changes the plan, its cushion or its switch.
+pub fn random_planning(edit rng: Rng) -> Step {
+  match rng.below(12) {
+    0..=4 => {
+      at = rng.below(models.size)
+      :offer(at, one_of(edit rng, open_numbers(models[at])))
+    }
+    5 | 6 => :cushion(rng.between(0, 5))
+    7..=9 => :find_plan
+    10 => :switch_plan
+    else => :clear_plan
   }
 }
 

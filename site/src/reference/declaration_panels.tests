@@ -1,6 +1,5 @@
 // What the impact panel, the lanes' hollow dots and the watchlist have to say.
 import test_tabs { BrowserTab, css }
-import ../data/fleet { models }
 import ../data/rates { months }
 import ../data/suppliers { supplier_named }
 import ../rules/parts { Item, Model }
@@ -32,7 +31,7 @@ pub fn expect_impact(tab: BrowserTab, chosen: Choices) {
   }
 }
 
-fn status(supplier: Str, month: Int) -> Text {
+pub fn status(supplier: Str, month: Int) -> Text {
   last = covered_until(supplier, month) else return "No declaration on file"
   verb = if last < months[month].date { "expired after" } else { "valid through" }
   "Declaration {verb} {short_month(last)}"
@@ -53,7 +52,7 @@ fn who(names: [Text]) -> Text {
 
 fn expect_total(tab: BrowserTab, chosen: Choices) {
   (world, supposed, brushed) = (chosen.world(), chosen.supposed(), chosen.brushed())
-  whole = (supposed.bill(models) - world.bill(models)).abs()
+  whole = (supposed.bill(chosen.cars()) - world.bill(chosen.cars())).abs()
   part = (supposed.bill(brushed) - world.bill(brushed)).abs()
   what = if chosen.is_withdrawing() { "at stake" } else { "saved" }
   expect tab.has_text(css(".impact .total"), "{euros(whole)} of duty {what} a month")
@@ -147,7 +146,7 @@ fn place(margin: Int) -> Text {
 }
 
 pub fn expect_watchlist(tab: BrowserTab, chosen: Choices) {
-  world = chosen.world()
+  (world, models) = (chosen.world(), chosen.cars())
   (ending, lapsed) = (chosen.to_chase(true), chosen.to_chase(false))
   at_stake = group(
     "Ending within 3 months",

@@ -1,6 +1,5 @@
 // What the masthead and the lanes have to say.
 import test_tabs { BrowserTab, css }
-import ../data/fleet { models }
 import ../data/rates { months }
 import ../rules/money { Currency }
 import ../views/reading { margins }
@@ -8,7 +7,7 @@ import ../wording { month_name, points, short_euros, short_month, signed }
 import ./choices { Choices }
 
 pub fn expect_masthead(tab: BrowserTab, chosen: Choices) {
-  world = chosen.world()
+  (world, models) = (chosen.world(), chosen.cars())
   free = models.filter(model => world.is_free(model))
   expect tab.texts(css(".titles h1 + p"))
     == ["A car is free of duty when {chosen.threshold}% of its value is regional."]
@@ -23,6 +22,7 @@ pub fn expect_masthead(tab: BrowserTab, chosen: Choices) {
 
 pub fn suppositions(chosen: Choices) -> Text {
   var listed = List<Text>()
+  if chosen.is_applied { listed.push("the sourcing plan") }
   for at, shift in chosen.shifts {
     if shift != 0 { listed.push("{Currency.all[at].code} {signed(shift)}%") }
   }
@@ -33,6 +33,7 @@ pub fn suppositions(chosen: Choices) -> Text {
 
 pub fn expect_duty_timeline(tab: BrowserTab, chosen: Choices) {
   expect tab.texts(css(".duty-timeline strong")) == [month_name(months[chosen.month].date)]
+  models = chosen.cars()
   expect_columns(
     tab,
     ".duty-timeline",

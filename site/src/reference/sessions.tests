@@ -3,10 +3,11 @@ import random
 import test_tabs { BrowserTab, open_tab }
 import ../data/suppliers { Supplier }
 import ./chart_panels { expect_brush, expect_spending, expect_suppliers }
-import ./choices { Choices, Step, random_step }
+import ./choices { Choices, Step, random_planning, random_step }
 import ./currency_panels { expect_currencies, expect_dots }
 import ./declaration_panels { expect_impact, expect_moves, expect_watchlist }
 import ./fleet_panels { expect_duty_timeline, expect_lanes, expect_masthead }
+import ./plan_panels { expect_plan }
 
 with test_tabs
 
@@ -22,6 +23,7 @@ fn expect_page(tab: BrowserTab, chosen: Choices) {
   expect_watchlist(tab, chosen)
   expect_currencies(tab, chosen)
   expect_dots(tab, chosen)
+  expect_plan(tab, chosen)
 }
 
 fn follow(steps: [Step]) {
@@ -91,4 +93,21 @@ test "a session of random steps has the calculation's figures" {
   set_time_limit(5m)
   var rng = random.new(each(1..=4))
   follow(List.filled_by(30, _ => random_step(edit rng)))
+}
+
+test "a plan reaches every figure while it's applied, and none while it isn't" {
+  set_time_limit(3m)
+  follow([
+    :pick("Penrose Chassis"), :country("China"), :cushion(3), :find_plan, :month(2), :switch_plan,
+    :threshold(82), :find_plan, :pick("Lanhai Materials"), :back_to_records, :offer(5, 3),
+    :chase(false), :clear_plan, :switch_plan,
+  ])
+}
+
+test "a session of random steps with a plan has the calculation's figures" {
+  set_time_limit(5m)
+  var rng = random.new(each(1..=3))
+  follow(List.filled_by(30, at => {
+    if at % 2 == 0 { random_planning(edit rng) } else { random_step(edit rng) }
+  }))
 }

@@ -109,7 +109,10 @@ fn tree_rows(items: [Item], world: World, supposed: World, is_rolled_up: Bool) -
       :part(part) => {
         (origin, cost) = (world.origin(part, is_rolled_up), euros(in_euros(world.cost(part))))
         price = "{part.price.with_commas()} {part.currency.code}"
-        found.push("{part.name} {part.supplier} · {part.made_in.label} · {price} {origin} {cost}")
+        replaced = part.in_place_of.map(name => " In place of the part from {name}") else ""
+        found.push(
+          "{part.name} {part.supplier} · {part.made_in.label} · {price}{replaced} {origin} {cost}"
+        )
       }
       :assembly(name, inner) => {
         (now, then) = (world.worth(inner), supposed.worth(inner))

@@ -5,9 +5,11 @@ import ../data/fleet { models }
 import ../rules/parts { Model }
 import ./choices { Choices, Step, random_step }
 import ./declaration_panels { expect_impact }
+import ./plan_panels { expect_offers }
 import ./sheet_panels {
   expect_facts, expect_first_branches, expect_sheet, expect_whole_tree, open_every_branch,
 }
+import ./sourcing { open_numbers }
 
 with test_tabs
 
@@ -18,18 +20,22 @@ fn open_tall_tab() -> BrowserTab {
   tab
 }
 
+fn expect_all_of_sheet(tab: BrowserTab, chosen: Choices, model: Model) {
+  expect_sheet(tab, chosen, chosen.car(model))
+  expect_whole_tree(tab, chosen, chosen.car(model))
+  expect_offers(tab, chosen, model)
+}
+
 // The month is changed while the sheet is open, so a figure that doesn't follow it is noticed.
 fn inspect(tab: BrowserTab, edit chosen: Choices, model: Model, next_month: Int) {
   tab.click(css(".lane .name", text: model.name))
-  expect_first_branches(tab, chosen.world(), model)
+  expect_first_branches(tab, chosen.world(), chosen.car(model))
   open_every_branch(tab)
-  expect_sheet(tab, chosen, model)
-  expect_whole_tree(tab, chosen, model)
+  expect_all_of_sheet(tab, chosen, model)
 
   tab.type("Month of this sheet", "{next_month}")
   chosen.month = next_month
-  expect_sheet(tab, chosen, model)
-  expect_whole_tree(tab, chosen, model)
+  expect_all_of_sheet(tab, chosen, model)
   tab.click("Close")
 }
 
@@ -73,5 +79,25 @@ test "each model's sheet has the calculation's figures, after random steps" {
   for at in third..models.size by 3 {
     for _ in 0..5 { chosen.apply(random_step(edit rng), tab) }
     inspect(tab, edit chosen, models[at], rng.below(24))
+  }
+}
+
+// Between them, the Dunlin Hybrid, the Dunlin Electric and the Plover have every offer.
+test "a sheet follows each click on an offer, whoever is picked" {
+  set_time_limit(5m)
+  model = models[each(3, 4, 5)]
+  tab = open_tall_tab()
+  var chosen = Choices {}
+  steps: List<Step> = [:shift(:yuan, 7), :find_plan, :pick("Penrose Chassis"), :threshold(77)]
+  for step in steps { chosen.apply(step, tab) }
+  inspect(tab, edit chosen, model, 20)
+
+  chosen.apply(:switch_plan, tab)
+  tab.click(css(".lane .name", text: model.name))
+  open_every_branch(tab)
+  expect_all_of_sheet(tab, chosen, model)
+  for number in open_numbers(model) {
+    chosen.click_offer(model, number, tab)
+    expect_all_of_sheet(tab, chosen, model)
   }
 }

@@ -1,6 +1,9 @@
 // Compares the rules with the plain calculation on generated cars. The claims' spec functions use
 // the agreement's constants, so this is what would notice a change to one of those.
+import ../data/fleet { models }
+import ../data/offer_table { all_offers }
 import ../data/rates { months }
+import ../data/suppliers { filings }
 import ../rules/agreement { Country, Percent }
 import ../rules/branches { branches_of }
 import ../rules/conditions { Conditions }
@@ -9,7 +12,11 @@ import ../rules/duty { duty_owed }
 import ../rules/exchange { effect_of }
 import ../rules/money { Currency, one_euro }
 import ../rules/parts { Item, Model, Part }
-import ./calculation { World }
+import ../rules/plan { cheapest_plan }
+import ../rules/scenario { Shift, WhatIf, conditions_in }
+import ../rules/search { Cushion }
+import ./calculation { World, world_in }
+import ./sourcing { best_choice }
 
 // With few suppliers and small prices, shares often fall exactly on a threshold.
 type Maker = ash | birch | cedar
@@ -64,4 +71,23 @@ test "any car has the calculation's margin, duty, tree and currency effects" (
   expect duty_owed([model], under) == world.bill([model])
   expect drawn(model, under) == outline(components, world, 0, false)
   expect (effect_of(currency, model, under, months[0]) - world.effect(currency, model)).abs() < 1e-9
+}
+
+// These cover the whole of each slider, and the whole fleet.
+type MonthIndex = Int where 0 <= it < 24
+type Threshold = Int where 60 <= it <= 90
+type ModelIndex = Int where 0 <= it < 17
+
+test "the search finds the calculation's choice, in any month, what-if and cushion" (
+  at: ModelIndex,
+  month: MonthIndex,
+  shifts: [Shift; 9],
+  threshold: Threshold,
+  cushion: Cushion,
+) {
+  set_time_limit(3m)
+  under = conditions_in(months[month], filings, WhatIf { threshold, shifts })
+  found = cheapest_plan([models[at]], all_offers, under, cushion)
+  expect found.choice_for(models[at], all_offers).numbers()
+    == best_choice(world_in(month, shifts, threshold), models[at], cushion)
 }

@@ -35,7 +35,9 @@ pub fn Plan.choice_for(self, model: Model, offers: [Offer]) -> Choice {
 // The cars that the page's figures are for.
 pub fn Plan.cars(self, models: [Model], offers: [Offer], is_applied: Bool) -> List<Model> {
   claim if not is_applied or @picks.is_empty() { result == models }
-  claim if is_applied { result == models.map(it => planned(it, @choice_for(it, offers))) }
+  claim if is_applied {
+    result == models.map(it => planned(it, @choice_for(it, offers)))
+  }
 
   if not is_applied { return models }
   models.map(model => planned(model, @choice_for(model, offers)))
@@ -51,9 +53,17 @@ pub fn Plan.toggle(edit self, model: Model, offers: [Offer], offer: Offer) {
   @set(model, choice)
 }
 
-pub fn cheapest_plan(models: [Model], offers: [Offer], under: Conditions, cushion: Cushion) -> Plan {
+pub fn cheapest_plan(
+  models: [Model],
+  offers: [Offer],
+  under: Conditions,
+  cushion: Cushion,
+) -> Plan {
   var plan = Plan {}
-  for model in models { plan.set(model, cheapest(model, open_to(model, offers), under, cushion)) }
+  for model in models {
+    plan.set(model, cheapest(model, open_to(model, offers), under, cushion))
+  }
+
   plan
 }
 

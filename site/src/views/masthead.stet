@@ -31,7 +31,10 @@ pub view Masthead() {
   }
   if outlook.is_supposing {
     <aside class="what-if" aria-label="What-if">
-      <p><strong>"Every figure supposes "</strong>{what_if_text(outlook.what_if, planning.is_applied)}</p>
+      <p>
+        <strong>"Every figure supposes "</strong>
+        {what_if_text(outlook.what_if, planning.is_applied)}
+      </p>
       <button class="small" on.click={go_back_to_records()}>"Back to the records"</button>
     </aside>
   }

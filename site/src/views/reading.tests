@@ -34,7 +34,8 @@ pub fn plan_totals(tab: BrowserTab) -> Text { tab.texts(css(".plan .totals dd"))
 pub fn plan_offers(tab: BrowserTab) -> List<Text> {
   (names, taken) = (tab.texts(css(".planned .name")), tab.texts(css(".planned .taken")))
   List.filled_by(names.size, at => {
-    numbers = taken[at].words().list().filter_map(word => word.strip_suffix(".").map(it => Text(it)))
+    numbers =
+      taken[at].words().list().filter_map(word => word.strip_suffix(".").map(it => Text(it)))
     "{names[at]} {numbers.join(" ")}"
   })
 }

@@ -1,0 +1,65 @@
+// What the sourcing plan's panel, and the offers on a model's sheet, have to say.
+import test_tabs { BrowserTab, css }
+import ../data/fleet { models }
+import ../rules/parts { Model }
+import ../views/reading { offer_tick, plan_rows, plan_totals }
+import ../wording { euros, in_a_list, points, signed }
+import ./calculation { region }
+import ./choices { Choices }
+import ./declaration_panels { status }
+import ./sourcing { after_click, built_with, net_saving, open_numbers, parts_bill, terms }
+
+pub fn expect_plan(tab: BrowserTab, chosen: Choices) {
+  world = chosen.world()
+  expect tab.is_checked("Apply the plan") == chosen.is_applied
+  expect tab.is_visible("The sourcing plan is applied.") == chosen.is_applied
+
+  listed = models
+    .filter(model => not chosen.offers_of(model).is_empty())
+    .sorted_by(model => -net_saving(world, model, chosen.offers_of(model)))
+  expect plan_rows(tab) == listed.map(model => {
+    taken = chosen.offers_of(model).map(number => "{number}. {terms(number).part}").join(" ")
+    margins = "{points(world.margin(model))} {points(world.margin(chosen.planned(model)))}"
+    "{model.name} {taken} {margins} {sums(chosen, [model])}"
+  })
+
+  expect plan_totals(tab) == if listed.is_empty() { "" } else { sums(chosen, models) }
+
+  short = models
+    .map(model => chosen.planned(model))
+    .filter(car => world.margin(car) < chosen.cushion * 100)
+    .map(car => "{car.name} ({points(world.margin(car))})")
+  expect tab.texts(css(".under-cushion")).join("") == match (chosen.cushion, short.size) {
+    (0, _) => ""
+    (_, 0) => "No model is under the cushion."
+    else => "Under the cushion: {in_a_list(short)}"
+  }
+}
+
+fn sums(chosen: Choices, recorded: [Model]) -> Text {
+  (world, cars) = (chosen.world(), recorded.map(model => chosen.planned(model)))
+  extra = cars.sum(car => parts_bill(world, car)) - recorded.sum(it => parts_bill(world, it))
+  saved = world.bill(recorded) - world.bill(cars)
+  "{euros(extra)} {euros(saved)} {euros(saved - extra)}"
+}
+
+// The model is the one on record.
+pub fn expect_offers(tab: BrowserTab, chosen: Choices, model: Model) {
+  (world, choice, open) = (chosen.world(), chosen.offers_of(model), open_numbers(model))
+  expect open.filter(number => tab.is_checked(offer_tick(number))) == choice
+  expect tab.texts(css(".offers tbody tr")) == open.map(number => {
+    (offer, clicked) = (terms(number), after_click(choice, number))
+    name = offer.supplier.label
+    [
+      "{number}. {offer.part} from {name}",
+      if region.has(offer.supplier.country) {
+        status(name, chosen.month)
+      } else {
+        "Outside the region"
+      },
+      "{signed(offer.premium)}%",
+      points(world.margin(built_with(model, clicked))),
+      euros(net_saving(world, model, clicked) - net_saving(world, model, choice)),
+    ].join(" ")
+  })
+}
