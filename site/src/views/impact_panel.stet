@@ -67,6 +67,11 @@ view Imports() {
   <p class="total">
     "Nothing is at stake. No declaration can make a part regional if it's made outside the region."
   </p>
+  if @supplied.is_empty() {
+    <p class="nothing">"The planned cars have none of these parts."</p>
+    return
+  }
+
   <h3>"Where these parts go, in a month of the whole fleet"</h3>
   <ul>
     for bar in @supplied {

@@ -1,5 +1,5 @@
 import test_tabs { BrowserTab, css, open_tab }
-import ./reading { headline_figures, rows, style }
+import ./reading { offer_tick, headline_figures, rows, style }
 
 with test_tabs
 
@@ -120,4 +120,25 @@ test "a supplier with no declaration is never said to lose one" {
   expect picked(tab) == ["Sázava Gears", "Morava Harness", "Kitano Precision"]
   tab.click("Include Vistula Cells")
   expect tab.texts(css(".impact h2")) == ["Without 2 suppliers"]
+}
+
+test "a supplier abroad that the plan drops altogether gets a sentence, and not an empty list" {
+  set_time_limit(2m)
+  tab = open_tab("/")
+  tab.click("Lanhai Materials")
+  expect tab.count(css(".impact h3")) == 1
+  for family in ["Wren", "Dunlin", "Plover", "Avocet", "Curlew", "Merlin"] {
+    take_offer(tab, "{family} Electric", 6)
+  }
+
+  take_offer(tab, "Avocet Hybrid", 6)
+  take_offer(tab, "Dunlin Electric", 5)
+  expect tab.is_visible("The planned cars have none of these parts.")
+  expect tab.count(css(".impact h3")) == 0
+}
+
+fn take_offer(tab: BrowserTab, model: Str, number: Int) {
+  tab.click(model)
+  tab.click(offer_tick(number))
+  tab.click("Close")
 }
