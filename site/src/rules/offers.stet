@@ -34,14 +34,20 @@ pub fn Offer.is_open_to(self, model: Model) -> Bool {
   model.components.any(item => @fits_in(item))
 }
 
-fn Offer.replacement(self, part: Part) -> Part {
-  claim result.name == part.name and result.in_place_of == part.supplier
-  claim result.supplier == @supplier and result.made_in == @made_in and result.currency == @currency
+// The new price is never worth more than the old one with the premium, or a whole unit less.
+spec fn Offer.turns(self, before: Part, after: Part) -> Bool {
+  asked = before.price * @quotes[Int(before.currency)] * (100 + @premium)
+  unit = @quotes[Int(@currency)] * 100
+  after.name == before.name
+    and after.in_place_of == before.supplier
+    and after.supplier == @supplier
+    and after.made_in == @made_in
+    and after.currency == @currency
+    and after.price * unit <= asked < (after.price + 1) * unit
+}
 
-  // The new price is never worth more than the old one with the premium, or a whole unit less.
-  spec asked = part.price * @quotes[Int(part.currency)] * (100 + @premium)
-  spec unit = @quotes[Int(@currency)] * 100
-  claim result.price * unit <= asked < (result.price + 1) * unit
+fn Offer.replacement(self, part: Part) -> Part {
+  claim @turns(part, result)
 
   worth = part.price * (100 + @premium) * @quotes[Int(part.currency)]
   Part {
@@ -86,14 +92,46 @@ pub fn Choice.toggled(self, offer: Offer) -> Choice {
   Choice { offers: @offers.filter(other => other != offer) }
 }
 
+// A part is replaced if there's an offer for it, and is otherwise left alone.
+spec fn Choice.buys(self, before: Part, after: Part) -> Bool {
+  (every offer in @offers {
+    if offer.fits(before) { offer.turns(before, after) }
+  }) and (after == before or any offer in @offers { offer.fits(before) })
+}
+
+// The two trees have the same assemblies, and one part in each place.
+spec fn Choice.rebuilds(self, before: Item, after: Item) -> Bool {
+  match before {
+    :part(part) => after is :part(bought) and @buys(part, bought)
+    :assembly(name, items) => after is :assembly(same, rebuilt)
+      and same == name
+      and rebuilt.size == items.size
+      and every at in 0..items.size { @rebuilds(items[at], rebuilt[at]) }
+  }
+}
+
+pub spec fn Choice.makes(self, model: Model, car: Model) -> Bool {
+  car.name == model.name
+    and car.cars_a_month == model.cars_a_month
+    and car.components.size == model.components.size
+    and every at in 0..car.components.size { @rebuilds(model.components[at], car.components[at]) }
+}
+
 fn Choice.part_for(self, part: Part) -> Part {
+  claim @buys(part, result)
+
   offer = @offers.first_where(it => it.fits(part)) else return part
   offer.replacement(part)
 }
 
 fn Choice.item_for(self, item: Item) -> Item {
-  claim parts_in(result) == parts_in(item).map(part => @part_for(part))
-  claim if @offers.is_empty() { result == item }
+  claim @rebuilds(item, result)
+  claim if @offers.is_empty() { identical(result, item) }
+
+  // No old part is left beside its replacement.
+  claim every part in parts_in(result) {
+    every offer in @offers { not offer.fits(part) }
+  }
 
   match item {
     :part(part) => :part(@part_for(part))
@@ -103,24 +141,46 @@ fn Choice.item_for(self, item: Item) -> Item {
 
 // The car with each new part in its old one's place.
 pub fn planned(model: Model, choice: Choice) -> Model {
-  spec before = model.components.flat_map(item => parts_in(item))
-  claim result.components.flat_map(item => parts_in(item)) == before.map(it => choice.part_for(it))
-  claim result.name == model.name and result.cars_a_month == model.cars_a_month
-  claim if choice.offers.is_empty() { result == model }
+  claim choice.makes(model, result)
+  claim if choice.offers.is_empty() { identical(result, model) }
+
+  // A car never has both an old part and its replacement.
+  claim every part in result.components.flat_map(item => parts_in(item)) {
+    every offer in choice.offers { part.name != offer.part or part.supplier == offer.supplier }
+  }
 
   Model { ..model, components: model.components.map(item => choice.item_for(item)) }
 }
 
-// A car never has both an old part and its replacement, and no other part comes, goes or changes.
-pub proof fn each_part_is_bought_once(model: Model, choice: Choice) {
-  spec before = model.components.flat_map(item => parts_in(item))
-  spec after = planned(model, choice).components.flat_map(item => parts_in(item))
-  claim after.map(part => part.name) == before.map(part => part.name)
-  claim every offer in choice.offers {
-    every part in after { part.name != offer.part or part.supplier == offer.supplier }
-  }
+// The same offers make the same car, in whatever order they're taken.
+pub proof fn order_is_of_no_account(
+  model: Model,
+  one: Choice,
+  car: Model,
+  other: Choice,
+  twin: Model,
+) {
+  require every offer: Offer { one.offers.has(offer) == other.offers.has(offer) }
+  require one.makes(model, car) and other.makes(model, twin)
+  claim identical(car, twin)
 
-  claim every at in 0..before.size {
-    after[at] == before[at] or any offer in choice.offers { offer.part == before[at].name }
+  prove every at in 0..car.components.size {
+    identical(car.components[at], twin.components[at])
+  } by {
+    items_agree(model.components[at], one, car.components[at], other, twin.components[at])
+  }
+}
+
+proof fn items_agree(item: Item, one: Choice, first: Item, other: Choice, second: Item) {
+  require every offer: Offer { one.offers.has(offer) == other.offers.has(offer) }
+  require one.rebuilds(item, first) and other.rebuilds(item, second)
+  claim identical(first, second)
+
+  if item is :assembly(_, items)
+      and first is :assembly(_, these)
+      and second is :assembly(_, those) {
+    prove every at in 0..items.size { identical(these[at], those[at]) } by {
+      items_agree(items[at], one, these[at], other, those[at])
+    }
   }
 }

@@ -7,6 +7,12 @@ import ./money { Euros, one_euro, to_euros }
 import ./offers { Choice, planned }
 import ./parts { Model }
 
+// A month's parts, to the nearest euro, and the duty that's owed on them.
+pub spec fn outlay_on(model: Model, under: Conditions) -> Int {
+  exact = model.components.sum(item => value_of(item, under)) * model.cars_a_month
+  (2 * exact + one_euro) / (2 * one_euro) + bill([model], under)
+}
+
 fn monthly_parts(model: Model, under: Conditions) -> Euros {
   // It's rounded once, so it's never more than half a euro out, however many cars are built.
   spec exact = model.components.sum(item => value_of(item, under)) * model.cars_a_month
@@ -16,7 +22,7 @@ fn monthly_parts(model: Model, under: Conditions) -> Euros {
 }
 
 pub fn outlay(model: Model, under: Conditions) -> Euros {
-  claim result == monthly_parts(model, under) + bill([model], under)
+  claim result == outlay_on(model, under)
 
   monthly_parts(model, under) + duty_owed([model], under)
 }

@@ -34,9 +34,12 @@ pub fn Plan.choice_for(self, model: Model, offers: [Offer]) -> Choice {
 
 // The cars that the page's figures are for.
 pub fn Plan.cars(self, models: [Model], offers: [Offer], is_applied: Bool) -> List<Model> {
-  claim if not is_applied or @picks.is_empty() { result == models }
-  claim if is_applied {
-    result == models.map(it => planned(it, @choice_for(it, offers)))
+  claim if not is_applied or @picks.is_empty() { identical(result, models) }
+  claim result.size == models.size
+  claim every at in 0..models.size {
+    if is_applied {
+      @choice_for(models[at], offers).makes(models[at], result[at])
+    }
   }
 
   if not is_applied { return models }

@@ -1,6 +1,8 @@
 // The sourcing plan's figures for each model, and the search for the cheapest plan.
 import fields
 import extra/data_table { column }
+import ../rules/content { margin_of }
+import ../rules/offers { planned }
 import ../rules/outlay { Appraisal, appraise }
 import ../rules/search { Cushion, is_under, max_cushion }
 import ../state/inspecting
@@ -98,10 +100,9 @@ view Totals(rows: List<Row>) {
 // A model with no offer has no row, but it can be under the cushion too.
 view UnderCushion(cushion: Cushion) {
   live short = planning.entries
-    .filter(it => is_under(cushion, it.model, it.choice, outlook.under))
-    .map(
-      it => "{it.model.name} ({points(appraise(it.model, it.choice, outlook.under).margin_with)})"
-    )
+    .map(entry => planned(entry.model, entry.choice))
+    .filter(car => is_under(cushion, car, outlook.under))
+    .map(car => "{car.name} ({points(margin_of(car, outlook.under))})")
 
   <p class="under-cushion" class.on_edge={not @short.is_empty()} class.clear={@short.is_empty()}>
     if @short.is_empty() {
