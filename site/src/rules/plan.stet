@@ -43,7 +43,17 @@ pub fn Plan.cars(self, models: [Model], offers: [Offer], is_applied: Bool) -> Li
   }
 
   if not is_applied { return models }
-  models.map(model => planned(model, @choice_for(model, offers)))
+  var cars = List<Model>()
+  for model in models {
+    choice = @choice_for(model, offers)
+    prove if choice.offers.size > 0 {
+      @picks.has(Pick { model: model.name, offer: choice.offers[0].number })
+    }
+
+    cars.push(planned(model, choice))
+  }
+
+  cars
 }
 
 fn Plan.set(edit self, model: Model, choice: Choice) {

@@ -69,6 +69,8 @@ pub fn cheapest(model: Model, open: [Offer], under: Conditions, cushion: Cushion
 
   won = trials.min_by(it => (it.is_short, it.outlay, it.choice.offers.size, it.choice.numbers()))
     else panic("taking no offer is always a choice")
+
+  // The winner beats every trial, and any choice makes the same car as one of them.
   prove every it in trials { is_unbeaten(won.car, it.car, under, cushion) }
   prove every best: Model {
     if won.choice.makes(model, best) { identical(best, won.car) }
@@ -86,7 +88,6 @@ pub fn cheapest(model: Model, open: [Offer], under: Conditions, cushion: Cushion
     }
   } by {
     if is_among(other, open) and other.makes(model, rival) {
-      prove any it in trials { has_just(it.choice, other, open) }
       if trials.find_where(it => has_just(it.choice, other, open)) is some(place) {
         order_is_of_no_account(model, other, rival, trials[place].choice, trials[place].car)
       }
