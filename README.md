@@ -1,6 +1,6 @@
 # Regional Content Margins
 
-A carmaker's dashboard that shows how close each of 17 models is to losing its tariff preference, and which parts and currencies put it there. The agreement, the carmaker, its suppliers and the exchange rates are all made up. It runs in the browser with no server, and saves nothing.
+A carmaker's dashboard that shows how close each of 17 models is to losing its tariff preference, which parts and currencies put it there, and where else to buy them. The agreement, the carmaker, its suppliers, their offers and the exchange rates are all made up. It runs in the browser with no server, and saves only the sourcing plan.
 
 It's written in Stet, whose pages are experimental, and it has been tried only in Chromium.
 
@@ -15,6 +15,7 @@ It's written in Stet, whose pages are experimental, and it has been tried only i
 - **Click a supplier** to see which assemblies and cars would fail without its declaration, and the duty at stake. Hollow dots show where each model would land. Tick several to lose them together. If none of them has a declaration, you see what getting one would save, for those in the region.
 - **Click a model** for its parts tree, its margin by month, and the parts and currencies that cost it points.
 - **Choose or play the month,** at the top. Under Currencies, try other rates or another threshold.
+- **Plan where to buy parts.** Tick offers on a model's sheet, or click "Find the cheapest plan" in the last panel, with a cushion if you want margin to spare. "Apply the plan" switches the rest of the page between the planned cars and those on record.
 
 Try Vistula Cells, which holds up five batteries. Then move the yen by 1%, and watch the Heron Van.
 
@@ -61,7 +62,7 @@ The rest of its rules:
 
 ## What's proved
 
-These hold for every tree of parts, set of rates and list of declarations. A sum that's too large for 64 bits panics instead, which takes a car worth some €90 million, or a chart's bar of €9 billion.
+These hold for every tree of parts, set of rates and list of declarations. A sum that's too large for 64 bits panics instead, which takes a car worth some €90 million, or €9 billion in a chart's bar or a model's parts for a month. So does an offer that would price a part under one unit or over 100 million, which none of the eight does.
 
 - A supplier counts as declared in just the months that its declarations cover, and each rate is the published one times its what-if, exactly (`scenario`).
 - A supplier is declared in every month from now to the one that it's "valid through", and not in the next. One that has expired is given the last month that it covered. A supplier is found to be ending exactly when it's declared now, and won't be in some month of the period that's asked about (`declarations`).
@@ -75,28 +76,37 @@ These hold for every tree of parts, set of rates and list of declarations. A sum
 - The lines behind the charts have each part once, with its cost, origin, component and number of cars, and add up to the same value and regional value as the car's verdict used (`ledger`).
 - A band has just the margins between its edges, and those beyond an end of the axis that it touches. A filter keeps just the lines that match it, except in its own chart. Each label has one bar, which adds up just its own lines, origin by origin (`band`, `breakdown`).
 - Among whole percentages within ±20, the move in a currency that's named is the smallest that tips any car that was asked about. It's named with just the cars that it tips, and if a rise and a fall are as small, both are named. If none is named, none tips a car (`exchange`).
+- An offer is open to just the models that buy its part from someone else, and no choice has two offers for one part (`offers`).
+- A planned car has the same assemblies, and one part in each place. A part with a chosen offer has that supplier, country and currency, and the price that the rules give. Any other is unchanged. No old part is left beside its replacement (`offers`).
+- Outlay follows its rule. Net saving is exactly the fall in outlay, and exactly duty saved less extra parts cost (`outlay`).
+- For any model and list of offers, no allowed choice has a lower outlay than the one that the search finds, and that one reaches the cushion if any does (`search`). How ties are broken, and putting each model's choice into the plan, are only tested.
+- With the switch off, or an empty plan, the cars are exactly those on record. With it on, each is its planned car. Whatever was saved, a model takes only offers that are open to it (`plan`).
 
 **The proofs stop at the rules.** No claim says which models, month or conditions a view passes to them, or what it draws from the answer. They also take the agreement's percentages and its list of countries as they're written.
 
 ## What the compiler checks
 
-These two stand behind the rule that no brush, filter or search changes a verdict.
+These stand behind the rule that no brush, filter or search for a supplier changes a verdict or a plan.
 
-- The rules, the data, the conditions, the masthead, the timelines, the watchlist and a model's sheet can't read the brush or the filters, or call a view that does (package.stet). The search is private to the supplier chart.
+- The rules, the data, the conditions, the masthead, the timelines, the watchlist, the sourcing plan and a model's sheet can't read the brush or the filters, or call a view that does (package.stet). The search is private to the supplier chart.
 - Only the timelines, the what-if sliders and the masthead can change the month or a what-if (package.stet, app.stet).
+- The plan, its panel and the list of offers can't read the picked suppliers (package.stet). Only that panel and that list can change the plan, and only they and the masthead can move its switch (app.stet).
 
 The lanes, the impact panel, the spending charts and the currency panel have to read the brush, and app.stet could pass on what they've read. So for what those show, the rule is only tested.
 
 ## What's only tested
 
-`reference/` has a plain calculation of the rules, which shares only the data, its types and the wording of numbers with the page. The tests compare the page with it after each step of some fixed and some seeded random sessions, which cover all 24 months, what-ifs, brushes, filters, searches, picked suppliers and every model's sheet. They also compare the rules with it on generated cars. Those tests, and the views' own, are all that check these:
+`reference/` has a plain calculation of the rules, which shares only the data, its types and the wording of numbers with the page. The tests compare the page with it after each step of some fixed and some seeded random sessions, which cover all 24 months, what-ifs, brushes, filters, searches, picked suppliers, plans and every model's sheet. They also compare the rules with it on generated cars, and the cheapest plan under generated what-ifs and cushions. Those tests, and the views' own, are all that check these:
 
 - That each view passes the rules the right models and conditions, and shows their answers.
 - The agreement's percentages and countries, the currencies' effects, the shape of the parts tree, and the order of lists other than the lanes.
 - That the warning is three months, and how the question is worded for each mix of suppliers.
+- The table of offers, the plan's totals, what a click on an offer would bring, and which models are named as under the cushion.
+- What turns the switch on and off, and that every view follows it.
+- Saving the plan: a reload, damaged text, two tabs, and a browser that won't save.
 - The assemblies' meters and the currencies' dots.
 - The lengths of bars, stems and columns, in a few fixed states only, and the brush's gestures.
-- That both stakes fit on a phone, that a sheet's close button stays in its corner, and that the slider's thumbs are under the band's edges.
+- That both stakes, the plan, the offers and the currencies' cards fit on a phone, that a sheet's close button stays in its corner, and that the slider's thumbs are under the band's edges.
 - That no text is cut off at widths from 360 to 1,440 pixels, and that the keyboard can reach what the tooltips say.
 
 Other tests cover the wording of numbers, the reading of the rates, and what the page takes for granted about its data, such as that no supplier abroad has a declaration.
@@ -105,10 +115,10 @@ Touch has been tried only in Chromium's imitation of a phone. The band's edges a
 
 ## The code
 
-In site/src, `rules/` has the rules and their proofs, `data/` the made-up fleet, `state/` what the analyst has chosen, `views/` the page, and `reference/` the plain calculation. That must never call the rules, or one slip would change both.
+In site/src, `rules/` has the rules and their proofs, `data/` the made-up fleet and offers, `state/` what the analyst has chosen, `views/` the page, and `reference/` the plain calculation. That must never call the rules, or one slip would change both.
 
 It uses Stet's look, data_table, tree_view, range_slider, dialog, tooltips and icons. It leaves out these parts:
 
-- data_table, for the lanes, the bar charts and the short lists of cars and declarations. They're charts or two-line entries in a fixed order. The supplier table also has its own ticks, since the table's selection drops rows that a filter hides, and the watchlist has to set it.
+- data_table, for the lanes, the bar charts and the short lists of cars and declarations. They're charts or two-line entries in a fixed order. The supplier table also has its own ticks, since the table's selection drops rows that a filter hides, and the watchlist has to set it. So do the offers, since the plan sets theirs.
 - panes and zoomable, since the layout reflows and the axis is fixed.
 - combobox's MultiSelect, since suppliers are ticked in their chart, and shortcuts, tabs and toasts, which have no job here.
