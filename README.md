@@ -46,13 +46,18 @@ These always hold:
 - No allowed choice has a lower outlay than the one that the search finds.
 - Net saving is exactly duty saved less extra parts cost, and a car never has both an old part and its replacement.
 - With "Apply the plan" off, or an empty plan, every other figure is for the cars on record.
+- An offer's stake is on just those cars that take it, qualify as planned, and would fail without it.
+- The list by offer is the same whatever the switch, the brush, the filters and the picked suppliers.
 
 The rest of its rules:
 
 - An offer is open to each model that, on record, buys that part from someone else. A second offer for a model's part replaces the first.
 - The new part takes the old one's place, and is made in its supplier's country. Its price is the old one with the premium, converted to that supplier's currency at January 2025's published rates, and rounded down once to a whole unit. Rules 1 to 5 then apply.
 - A model's outlay is a month's parts, rounded once to the nearest euro, plus the duty that it owes. Net saving is the fall in outlay. The panel has the greatest first, and ties are in the fleet's order.
-- An offer on a sheet gives the margin, and the change in net saving, that a click would bring. For one that's ticked, that's what unticking it would bring.
+- An offer on a sheet gives the margin, and the change in net saving, that a click would bring. For one that's ticked, that's what unticking it would bring, and both figures say "if unticked".
+- "By offer" has a row for each offer that any model takes, with those models in the fleet's order. The greatest stake is first, and then the lowest number. "Ending" means that the watchlist has the supplier as ending. An empty plan has no list.
+- An offer's orders are a month's new parts for all of its models, rounded once to the nearest euro. Its stake is the duty on the cars that would fail if it alone were dropped, each valued as planned. Those cars are marked.
+- "All offers" adds up the rows' orders as they're shown. Its stake is the duty on the marked cars, with each counted once, as rule 5 says. So it's less than the column's sum when a car needs two offers, and it leaves out a car that either of two offers would keep qualifying.
 - The panel, the offers and the search use the month and what-ifs on show. They ignore the brush, the filters, the picked suppliers and the switch.
 - The search replaces the plan, which then stays as it is. Each model gets the choice of offers, or none, with the least outlay. On a tie, fewer offers win, and then lower numbers, compared from the lowest up: 1 and 8 beat 2 and 4.
 - The cushion is 0 to 5 whole points. Above 0, only choices with at least that margin are allowed, unless a model has none, when all of its choices are. While it's above 0, the panel names every model whose planned margin is under it, with or without an offer or a search.
