@@ -12,6 +12,9 @@ pub Pick is Json
 pub data Plan { picks: List<Pick> = [] }
 pub Plan is Json
 
+// A model as it is on record, and the offers that the plan has for it.
+pub data Entry { model: Model, choice: Choice }
+
 pub fn open_to(model: Model, offers: [Offer]) -> List<Offer> {
   offers.filter(offer => offer.is_open_to(model))
 }

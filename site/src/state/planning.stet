@@ -3,13 +3,10 @@ import storage
 import ../data/fleet { models }
 import ../data/offer_table { all_offers }
 import ../rules/conditions { Conditions }
-import ../rules/offers { Choice, Offer }
+import ../rules/offers { Offer }
 import ../rules/parts { Model }
-import ../rules/plan { Plan, cheapest_plan, read_plan }
+import ../rules/plan { Entry, Plan, cheapest_plan, read_plan }
 import ../rules/search { Cushion }
-
-// A model as it is on record, and the offers that the plan has for it.
-pub data Entry { model: Model, choice: Choice }
 
 live saved = storage.slot("sourcing-plan", Plan {}, from_text: read_saved)
 

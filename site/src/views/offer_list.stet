@@ -4,9 +4,9 @@ import extra/data_table { column }
 import ../data/offer_table { all_offers }
 import ../rules/offers { Offer }
 import ../rules/outlay { appraise }
-import ../rules/plan { open_to }
+import ../rules/plan { Entry, open_to }
 import ../state/outlook
-import ../state/planning { Entry }
+import ../state/planning
 import ../wording { signed }
 import ./plan_figures { Margin, Saving }
 import ./standing { Standing }

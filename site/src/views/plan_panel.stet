@@ -4,10 +4,11 @@ import extra/data_table { column }
 import ../rules/content { margin_of }
 import ../rules/offers { planned }
 import ../rules/outlay { Appraisal, appraise }
+import ../rules/plan { Entry }
 import ../rules/search { Cushion, is_under, max_cushion }
 import ../state/inspecting
 import ../state/outlook
-import ../state/planning { Entry }
+import ../state/planning
 import ../wording { euros, in_a_list, month_name, points }
 import ./plan_figures { Margin, Saving }
 
