@@ -5,8 +5,8 @@ import ../rules/ranking { edge_points, verdict_for }
 import ../state/outlook
 import ../state/planning
 import ../wording { short_euros, what_if_text }
+import ./standing
 import ./timeline { DutyTimeline }
-import ./watchlist
 
 pub view Masthead() {
   fn go_back_to_records() {
@@ -61,8 +61,8 @@ view Figures() {
     </div>
     <div class="failing">
       <dt>"Duty at stake"</dt>
-      <dd>{short_euros(duty_at_stake(outlook.lineup, outlook.under, watchlist.ending_soon))}</dd>
-      <dd>"{watchlist.ending_soon.size.with_noun("declaration ends", "declarations end")} soon"</dd>
+      <dd>{short_euros(duty_at_stake(outlook.lineup, outlook.under, standing.ending_soon))}</dd>
+      <dd>"{standing.ending_soon.size.with_noun("declaration ends", "declarations end")} soon"</dd>
     </div>
   </dl>
 }

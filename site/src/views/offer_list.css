@@ -16,5 +16,3 @@
 
 label { display: flex; align-items: center; gap: 0.5rem; font-size: inherit; font-weight: 400; }
 label input { flex: none; margin: 0; }
-.standing { color: var(--muted-foreground); }
-.lacking { color: var(--undeclared); }

@@ -8,8 +8,7 @@ import ../rules/plan { Entry, open_to }
 import ../state/outlook
 import ../state/planning
 import ../wording { signed }
-import ./plan_figures { Margin, Saving }
-import ./standing { Standing }
+import ./plan_figures { Margin, OfferName, OfferStanding, Saving }
 
 // `place` is the offer's among those that are open. The figures are what a click would bring.
 pub data Row { place: Int, premium: Int, margin: Int, gain: Int }
@@ -55,12 +54,7 @@ pub view OfferList(name: Str) {
         offer = @open[row.place]
         match field {
           "offer" => <Tick entry={@entry} offer={offer}/>
-          "standing" => <span
-            class="standing"
-            class.lacking={not outlook.under.declared.has(offer.supplier)}
-          >
-            <Standing supplier={offer.supplier}/>
-          </span>
+          "standing" => <OfferStanding offer={offer}/>
           "premium" => "{signed(row.premium)}%"
           "margin" => <Margin margin={row.margin}/>
           else => <Saving amount={row.gain}/>
@@ -78,6 +72,6 @@ view Tick(entry: Entry, offer: Offer) {
       checked={entry.choice.offers.has(offer)}
       on.change={planning.toggle(entry.model, offer)}
     />
-    <span><strong>"{offer.number}. {offer.part}"</strong> " from {offer.supplier}"</span>
+    <OfferName offer={offer}/>
   </label>
 }

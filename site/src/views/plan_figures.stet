@@ -1,6 +1,19 @@
-// A plan's figures, colored by whether they're good news.
+// A plan's offers and figures, colored by whether they're good news.
+import ../rules/offers { Offer }
 import ../rules/ranking { verdict_for }
+import ../state/outlook
 import ../wording { euros, points }
+import ./standing { Standing }
+
+pub view OfferName(offer: Offer) {
+  <span><strong>"{offer.number}. {offer.part}"</strong> " from {offer.supplier}"</span>
+}
+
+pub view OfferStanding(offer: Offer) {
+  <span class="standing" class.lacking={not outlook.under.declared.has(offer.supplier)}>
+    <Standing supplier={offer.supplier}/>
+  </span>
+}
 
 pub view Margin(margin: Int) {
   <span class="{verdict_for(margin).name}">{points(margin)}</span>

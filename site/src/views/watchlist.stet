@@ -1,19 +1,13 @@
 // The declarations that need chasing: those that are about to end, and those that are missing.
-import ../data/suppliers { Supplier, filings }
-import ../rules/declarations { ends_within, status_of }
+import ../data/suppliers { filings }
+import ../rules/declarations { status_of }
 import ../rules/duty { duty_at_stake, duty_saved }
 import ../state/outlook
 import ../state/picking
 import ../wording { short_euros, status_text }
+import ./standing { months_ahead }
 
-// A declaration ends soon if it won't be valid this many months from now.
-const months_ahead = 3
-
-live regional = Supplier.all.filter(it => it.country.is_in_region).map(it => Text(it.label))
-live undeclared = @regional.filter(name => not outlook.under.declared.has(name))
-
-pub live ending_soon =
-  @regional.filter(name => ends_within(filings, name, outlook.month.date, months_ahead))
+live undeclared = standing.regional.filter(name => not outlook.under.declared.has(name))
 
 pub view Watchlist() {
   <section class="panel watchlist" aria-label="Declarations to chase">
@@ -23,7 +17,11 @@ pub view Watchlist() {
         "Duty a month on the whole fleet. A heading is for all of its suppliers at once, with each car counted once."
       </p>
     </header>
-    <Group title="Ending within {months_ahead} months" names={@ending_soon} is_ending={true}/>
+    <Group
+      title="Ending within {months_ahead} months"
+      names={standing.ending_soon}
+      is_ending={true}
+    />
     <Group title="Lapsed or never filed" names={@undeclared} is_ending={false}/>
   </section>
 }
