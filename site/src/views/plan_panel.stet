@@ -10,6 +10,7 @@ import ../state/inspecting
 import ../state/outlook
 import ../state/planning
 import ../wording { euros, in_a_list, month_name, points }
+import ./order_list { OrderList }
 import ./plan_figures { Margin, Saving }
 
 pub data Row { name: Text, offers: List<Text>, figures: Appraisal }
@@ -76,7 +77,8 @@ pub view PlanPanel() {
         "The plan is empty. Tick an offer on a model's sheet, or find the cheapest plan."
       </p>
     } else {
-      <Rows rows={@rows}/>
+      <OrderList/>
+      <section><h3>"By model"</h3><Rows rows={@rows}/></section>
     }
   </section>
 }

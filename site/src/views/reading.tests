@@ -28,6 +28,8 @@ pub fn supplier_rows(tab: BrowserTab) -> List<Text> {
 
 pub fn plan_rows(tab: BrowserTab) -> List<Text> { tab.texts(css(".planned tbody tr")) }
 
+pub fn order_rows(tab: BrowserTab) -> List<Text> { tab.texts(css(".orders tbody tr")) }
+
 pub fn plan_totals(tab: BrowserTab) -> Text { tab.texts(css(".plan .totals dd")).join(" ") }
 
 // Each row's model and the numbers of its offers, as in "Plover 1 8".
