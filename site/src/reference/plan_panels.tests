@@ -50,6 +50,7 @@ pub fn expect_offers(tab: BrowserTab, chosen: Choices, model: Model) {
   expect tab.texts(css(".offers tbody tr")) == open.map(number => {
     (offer, clicked) = (terms(number), after_click(choice, number))
     name = offer.supplier.label
+    note = if choice.has(number) { " if unticked" } else { "" }
     [
       "{number}. {offer.part} from {name}",
       if region.has(offer.supplier.country) {
@@ -58,8 +59,8 @@ pub fn expect_offers(tab: BrowserTab, chosen: Choices, model: Model) {
         "Outside the region"
       },
       "{signed(offer.premium)}%",
-      points(world.margin(built_with(model, clicked))),
-      euros(net_saving(world, model, clicked) - net_saving(world, model, choice)),
+      points(world.margin(built_with(model, clicked))) + note,
+      euros(net_saving(world, model, clicked) - net_saving(world, model, choice)) + note,
     ].join(" ")
   })
 }

@@ -52,16 +52,25 @@ pub view OfferList(name: Str) {
     <data_table.Table table={@table} label="Offers" class="offers tiled">
       view cell(row, field) {
         offer = @open[row.place]
+        is_ticked = @entry.choice.offers.has(offer)
         match field {
           "offer" => <Tick entry={@entry} offer={offer}/>
           "standing" => <OfferStanding offer={offer}/>
           "premium" => "{signed(row.premium)}%"
-          "margin" => <Margin margin={row.margin}/>
-          else => <Saving amount={row.gain}/>
+          "margin" => <Outcome is_ticked={is_ticked}><Margin margin={row.margin}/></Outcome>
+          else => <Outcome is_ticked={is_ticked}><Saving amount={row.gain}/></Outcome>
         }
       }
     </data_table.Table>
   </section>
+}
+
+// Without these words, a ticked offer's red figures would read as if it lost money.
+view Outcome(is_ticked: Bool, children: view()) {
+  <span class="outcome">
+    children()
+    if is_ticked { " " <small>"if unticked"</small> }
+  </span>
 }
 
 view Tick(entry: Entry, offer: Offer) {

@@ -69,8 +69,18 @@ test "an offer's figures depend on the others that are ticked, and a ticked one'
   tab.click("Merlin")
   expect offer_row(tab, 2).ends_with(" −€99,282") and offer_row(tab, 4).ends_with(" −€112,909")
   tab.click(offer_tick(2))
-  expect offer_row(tab, 2).ends_with(" −9.24 €99,282")
+  expect offer_row(tab, 2).ends_with(" −9.24 if unticked €99,282 if unticked")
   expect offer_row(tab, 4).ends_with(" +1.09 €762,092")
+}
+
+test "only a ticked offer's figures say that they're for unticking it" {
+  tab = open_tab("/")
+  tab.click("Avocet Electric")
+  tab.click(offer_tick(6))
+  expect offer_row(tab, 6).ends_with(" +50% −10.93 if unticked −€3,117,109 if unticked")
+  expect [2, 3, 4, 6, 8].filter(number => offer_row(tab, number).contains("if unticked")) == [6]
+  tab.click(offer_tick(6))
+  expect offer_row(tab, 6).ends_with(" +50% +3.04 €3,117,109")
 }
 
 test "the offers read the same with the switch off, and only a tick turns it on" {

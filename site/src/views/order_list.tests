@@ -117,3 +117,14 @@ test "an offer whose declaration has expired isn't ending, and keeps no car qual
   expect listed[1].starts_with(arms) and listed[1].ends_with(" €12,226,174 €0")
   expect listed[2..] == [all_offers_line("€16,553,435 €0")]
 }
+
+test "the list fits a phone or a tablet, and sits above the models' rows" {
+  set_time_limit(2m)
+  tab = open_with_september_plan()
+  widths: List<Size> = [320, 390, 680, 780]
+  for width in widths {
+    tab.resize(width, 800)
+    expect not tab.overflows_horizontally(css("html, .plan, .orders, .orders td, .takers li"))
+    expect tab.bounding_box(css(".orders")).y < tab.bounding_box(css(".planned")).y
+  }
+}
