@@ -2,12 +2,14 @@
 import test_tabs { BrowserTab, css }
 import ../data/fleet { models }
 import ../rules/parts { Model }
-import ../views/reading { offer_tick, plan_rows, plan_totals }
+import ../views/reading { offer_tick, order_rows, plan_rows, plan_totals }
 import ../wording { euros, in_a_list, points, signed }
-import ./calculation { region }
+import ./calculation { in_euros, region }
 import ./choices { Choices }
 import ./declaration_panels { status }
-import ./sourcing { after_click, built_with, net_saving, open_numbers, parts_bill, terms }
+import ./sourcing {
+  after_click, built_with, needs, net_saving, open_numbers, ordered, parts_bill, terms,
+}
 
 pub fn expect_plan(tab: BrowserTab, chosen: Choices) {
   world = chosen.world()
@@ -24,6 +26,7 @@ pub fn expect_plan(tab: BrowserTab, chosen: Choices) {
   })
 
   expect plan_totals(tab) == if listed.is_empty() { "" } else { sums(chosen, models) }
+  expect order_rows(tab) == if listed.is_empty() { [] } else { by_offer(chosen) }
 
   short = models
     .map(model => chosen.planned(model))
@@ -43,21 +46,55 @@ fn sums(chosen: Choices, recorded: [Model]) -> Text {
   "{euros(extra)} {euros(saved)} {euros(saved - extra)}"
 }
 
+fn by_offer(chosen: Choices) -> List<Text> {
+  world = chosen.world()
+  var rows = List<(Int, Text)>(), all_orders = 0, marked = Map<Text, Int>()
+  for number in 1..=8 {
+    takers = models.filter(model => chosen.offers_of(model).has(number))
+    if takers.is_empty() { continue }
+
+    var words = described(number, chosen.month), stake = 0
+    if chosen.to_chase(true).has(terms(number).supplier.label) { words.add(" Ending") }
+    for model in takers {
+      words.add(" {model.name}")
+      if not needs(world, model, chosen.offers_of(model), number) { continue }
+      words.add(" (at stake)")
+      duty = world.duty(chosen.planned(model))
+      stake += duty
+      marked[model.name] = duty
+    }
+
+    orders = in_euros(takers.sum(model => ordered(world, chosen.planned(model), number)))
+    all_orders += orders
+    rows.push((stake, "{words} {euros(orders)} {euros(stake)}"))
+  }
+
+  in_all = "{euros(all_orders)} {euros(marked.values().sum())}"
+  rows.sorted_by(row => -row.0).map(row => row.1)
+    + ["All offers Each car's duty is counted once. {in_all}"]
+}
+
+fn described(number: Int, month: Int) -> Text {
+  offer = terms(number)
+  name = offer.supplier.label
+  standing = if region.has(offer.supplier.country) {
+    status(name, month)
+  } else {
+    "Outside the region"
+  }
+
+  "{number}. {offer.part} from {name} {standing}"
+}
+
 // The model is the one on record.
 pub fn expect_offers(tab: BrowserTab, chosen: Choices, model: Model) {
   (world, choice, open) = (chosen.world(), chosen.offers_of(model), open_numbers(model))
   expect open.filter(number => tab.is_checked(offer_tick(number))) == choice
   expect tab.texts(css(".offers tbody tr")) == open.map(number => {
     (offer, clicked) = (terms(number), after_click(choice, number))
-    name = offer.supplier.label
     note = if choice.has(number) { " if unticked" } else { "" }
     [
-      "{number}. {offer.part} from {name}",
-      if region.has(offer.supplier.country) {
-        status(name, chosen.month)
-      } else {
-        "Outside the region"
-      },
+      described(number, chosen.month),
       "{signed(offer.premium)}%",
       points(world.margin(built_with(model, clicked))) + note,
       euros(net_saving(world, model, clicked) - net_saving(world, model, choice)) + note,

@@ -2,6 +2,7 @@
 import random
 import test_tabs { BrowserTab, open_tab }
 import ../data/suppliers { Supplier }
+import ../views/reading { order_rows }
 import ./chart_panels { expect_brush, expect_spending, expect_suppliers }
 import ./choices { Choices, Step, random_planning, random_step }
 import ./currency_panels { expect_currencies, expect_dots }
@@ -102,6 +103,20 @@ test "a plan reaches every figure while it's applied, and none while it isn't" {
     :threshold(82), :find_plan, :pick("Lanhai Materials"), :back_to_records, :offer(5, 3),
     :chase(false), :clear_plan, :switch_plan,
   ])
+}
+
+// At 85%, the plan takes every offer but the third, and many of its cars need two.
+test "a large plan has the calculation's list by offer, in every month" {
+  set_time_limit(3m)
+  tab = open_tab("/")
+  var chosen = Choices {}
+  steps: List<Step> = [:threshold(85), :find_plan, :offer(0, 3), :switch_plan]
+  for step in steps { chosen.apply(step, tab) }
+  expect order_rows(tab).size == 9
+  for month in 0..24 {
+    chosen.apply(:month(month), tab)
+    expect_plan(tab, chosen)
+  }
 }
 
 test "a session of random steps with a plan has the calculation's figures" {

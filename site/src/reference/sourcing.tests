@@ -71,6 +71,20 @@ pub fn net_saving(world: World, model: Model, choice: [Int]) -> Int {
   (world.bill([model]) - world.bill([car])) - (parts_bill(world, car) - parts_bill(world, model))
 }
 
+// What a month's cars spend under one of their offers, unrounded. The page looks for the parts that
+// are marked as new. This finds them by their name and supplier.
+pub fn ordered(world: World, car: Model, number: Int) -> Int {
+  offer = terms(number)
+  world.parts_of(car)
+    .filter(it => it.part.name == offer.part and it.part.supplier == offer.supplier.label)
+    .sum(it => it.cost * it.cars)
+}
+
+pub fn needs(world: World, model: Model, choice: [Int], number: Int) -> Bool {
+  others = choice.filter(other => other != number)
+  world.is_free(built_with(model, choice)) and not world.is_free(built_with(model, others))
+}
+
 pub fn best_choice(world: World, model: Model, cushion: Int) -> List<Int> {
   open = open_numbers(model)
   var ranked = List<(Bool, Int, Int, List<Int>)>()
