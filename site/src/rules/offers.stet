@@ -88,6 +88,11 @@ pub fn Choice.toggled(self, offer: Offer) -> Choice {
     if it.part != offer.part { result.offers.has(it) == @offers.has(it) }
   }
 
+  // Unticking drops that offer alone.
+  claim every it: Offer {
+    if @offers.has(offer) { result.offers.has(it) == (@offers.has(it) and it != offer) }
+  }
+
   if not @offers.has(offer) { return @taking(offer) }
   Choice { offers: @offers.filter(other => other != offer) }
 }
