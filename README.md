@@ -16,6 +16,7 @@ It's written in Stet, whose pages are experimental, and it has been tried only i
 - **Click a model** for its parts tree, its margin by month, and the parts and currencies that cost it points.
 - **Choose or play the month,** at the top. Under Currencies, try other rates or another threshold.
 - **Plan where to buy parts.** Tick offers on a model's sheet, or click "Find the cheapest plan" in the last panel, with a cushion if you want margin to spare. "Apply the plan" switches the rest of the page between the planned cars and those on record.
+- **See what rides on each contract** in that panel's "By offer" list. It has a month's orders, the duty that would fall due if the deal fell through, and whether the supplier's declaration is ending.
 
 Try Vistula Cells, which holds up five batteries. Then move the yen by 1%, and watch the Heron Van.
 
@@ -67,7 +68,7 @@ The rest of its rules:
 
 ## What's proved
 
-These hold for every tree of parts, set of rates and list of declarations. A sum that's too large for 64 bits panics instead, which takes a car worth some €90 million, or €9 billion in a chart's bar or a model's parts for a month. So does an offer that would price a part under one unit or over 100 million, which none of the eight does.
+These hold for every tree of parts, set of rates and list of declarations. A sum that's too large for 64 bits panics instead, which takes a car worth some €90 million, or €9 billion in a chart's bar, or in a model's parts or an offer's orders for a month. So does an offer that would price a part under one unit or over 100 million, which none of the eight does.
 
 - A supplier counts as declared in just the months that its declarations cover, and each rate is the published one times its what-if, exactly (`scenario`).
 - A supplier is declared in every month from now to the one that it's "valid through", and not in the next. One that has expired is given the last month that it covered. A supplier is found to be ending exactly when it's declared now, and won't be in some month of the period that's asked about (`declarations`).
@@ -86,6 +87,8 @@ These hold for every tree of parts, set of rates and list of declarations. A sum
 - Outlay follows its rule. Net saving is exactly the fall in outlay, and exactly duty saved less extra parts cost (`outlay`).
 - For any model and list of offers, no allowed choice has a lower outlay than the one that the search finds, and that one reaches the cushion if any does (`search`). How ties are broken, and putting each model's choice into the plan, are only tested.
 - With the switch off, or an empty plan, the cars are exactly those on record. With it on, each is its planned car. Whatever was saved, a model takes only offers that are open to it (`plan`).
+- The list by offer has just the offers that are taken, in the order that the rules give, each with just the models that take it. Its orders are a month's cost of those cars' new parts, rounded once (`orders`).
+- A car is marked under an offer exactly when it takes it, qualifies as planned, and would fail with its other offers alone. The offer's stake is the duty on just those cars, as planned. The stake on all offers has each such car once, so it's never less than one offer's, or more than the planned cars avoid (`orders`, `offers`). Adding up the orders for "All offers" is only tested.
 
 **The proofs stop at the rules.** No claim says which models, month or conditions a view passes to them, or what it draws from the answer. They also take the agreement's percentages and its list of countries as they're written.
 
@@ -95,7 +98,7 @@ These stand behind the rule that no brush, filter or search for a supplier chang
 
 - The rules, the data, the conditions, the masthead, the timelines, the watchlist, the sourcing plan and a model's sheet can't read the brush or the filters, or call a view that does (package.stet). The search is private to the supplier chart.
 - Only the timelines, the what-if sliders and the masthead can change the month or a what-if (package.stet, app.stet).
-- The plan, its panel and the list of offers can't read the picked suppliers (package.stet). Only that panel and that list can change the plan, and only they and the masthead can move its switch (app.stet).
+- The plan, its panel with the list by offer, and a sheet's offers can't read the picked suppliers (package.stet). Only that panel and those offers can change the plan, and only they and the masthead can move its switch (app.stet).
 
 The lanes, the impact panel, the spending charts and the currency panel have to read the brush, and app.stet could pass on what they've read. So for what those show, the rule is only tested.
 
@@ -107,11 +110,12 @@ The lanes, the impact panel, the spending charts and the currency panel have to 
 - The agreement's percentages and countries, the currencies' effects, the shape of the parts tree, and the order of lists other than the lanes.
 - That the warning is three months, and how the question is worded for each mix of suppliers.
 - The table of offers, the plan's totals, what a click on an offer would bring, and which models are named as under the cushion.
-- What turns the switch on and off, and that every view follows it.
+- What turns the switch on and off, that every view follows it, and that the plan's panel doesn't.
+- Which offers say "Ending" or "if unticked".
 - Saving the plan: a reload, damaged text, two tabs, and a browser that won't save.
 - The assemblies' meters and the currencies' dots.
 - The lengths of bars, stems and columns, in a few fixed states only, and the brush's gestures.
-- That both stakes, the plan, the offers and the currencies' cards fit on a phone, that a sheet's close button stays in its corner, and that the slider's thumbs are under the band's edges.
+- That both stakes, the plan's two lists, the offers and the currencies' cards fit on a phone, that a sheet's close button stays in its corner, and that the slider's thumbs are under the band's edges.
 - That no text is cut off at widths from 360 to 1,440 pixels, and that the keyboard can reach what the tooltips say.
 
 Other tests cover the wording of numbers, the reading of the rates, and what the page takes for granted about its data, such as that no supplier abroad has a declaration.
