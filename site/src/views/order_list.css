@@ -12,7 +12,7 @@ h3 small { color: var(--muted-foreground); font-size: 0.75rem; font-weight: 400;
 }
 
 .takers { display: flex; flex-wrap: wrap; gap: 0.2rem; margin: 0; padding: 0; list-style: none; }
-.takers li { position: relative; display: flex; align-items: center; gap: 0.25rem; margin: 0; padding: 0 0.4rem; border-radius: 4px; background: var(--secondary); }
+.takers li { display: flex; align-items: center; gap: 0.25rem; margin: 0; padding: 0 0.4rem; border-radius: 4px; background: var(--secondary); }
 .takers .at-stake { background: color-mix(in srgb, var(--failing) 13%, var(--card)); font-weight: 600; }
 
 /* A card gives the models a line of their own, above the two sums. */

@@ -47,7 +47,7 @@ pub view OrderList() {
     <h3>
       "By offer"
       <small>
-        <Icon name={icons.triangle_alert}/>
+        <Mark/>
         " marks a model that would fail if that offer alone were dropped."
       </small>
     </h3>
@@ -86,10 +86,13 @@ view Takers(takers: List<Taker>) {
   <ul class="takers">
     for taker in takers key taker.name {
       <li class.at-stake={taker.is_at_stake}>
-        if taker.is_at_stake { <Icon name={icons.triangle_alert}/> }
+        if taker.is_at_stake { <Mark/> }
         {taker.name}
-        if taker.is_at_stake { <span class="sr-only">" (at stake)"</span> }
       </li>
     }
   </ul>
+}
+
+view Mark() {
+  <span role="img" aria-label="At stake"><Icon name={icons.triangle_alert}/></span>
 }

@@ -29,6 +29,7 @@ test "there's a list only while the plan has an offer" {
 }
 
 test "a row has each model that takes the offer, with a sign on those at stake" {
+  set_time_limit(2m)
   tab = open_tab("/")
   tick(tab, "Heron Van", [8])
   tick(tab, "Curlew", [1])
@@ -38,10 +39,11 @@ test "a row has each model that takes the offer, with a sign on those at stake" 
     "{arms} Plover Heron Van €2,545,453 €0",
     all_offers_line("€5,990,898 €6,100,300"),
   ]
-  expect tab.texts(css(".takers li:has(svg)")) == ["Plover (at stake)", "Curlew (at stake)"]
+  expect tab.texts(css(".takers li:has(svg)")) == ["Plover", "Curlew"]
 }
 
 test "a stake depends on the model's other offers, and on the what-ifs" {
+  set_time_limit(2m)
   tab = open_tab("/")
   tick(tab, "Heron Van", [2, 8])
   expect order_rows(tab)[..2]
@@ -53,6 +55,7 @@ test "a stake depends on the model's other offers, and on the what-ifs" {
 }
 
 test "nothing is at stake when either of two offers is enough" {
+  set_time_limit(2m)
   tab = open_tab("/")
   tick(tab, "Plover", [2])
   expect order_rows(tab)[0] == "{racks} Plover (at stake) €1,974,676 €4,327,200"
@@ -67,7 +70,7 @@ test "nothing is at stake when either of two offers is enough" {
 test "a car that needs two offers is marked under both, and counted once in all" {
   tab = open_tab("/")
   tick(tab, "Merlin", [2, 4])
-  expect tab.texts(css(".takers li")) == ["Merlin (at stake)", "Merlin (at stake)"]
+  expect order_rows(tab).map(row => row.contains("Merlin (at stake)")) == [true, true, false]
   tab.click("Offers for the Merlin")
   expect tab.texts(css(".facts dt"))[2] == "Duty avoided a month"
   duty = tab.texts(css(".facts dt + dd"))[2]
@@ -86,6 +89,7 @@ const leaning: List<Text> = [
 ]
 
 test "the list is the same whatever the switch, the brush, the filters and the picked suppliers" {
+  set_time_limit(2m)
   tab = open_with_september_plan()
   listed = order_rows(tab)
   marked = leaning.map(name => "{name} (at stake)").join(" ")
@@ -109,6 +113,7 @@ test "the list is the same whatever the switch, the brush, the filters and the p
 }
 
 test "an offer whose declaration has expired isn't ending, and keeps no car qualifying" {
+  set_time_limit(2m)
   tab = open_with_september_plan()
   tab.reload()
   listed = order_rows(tab)

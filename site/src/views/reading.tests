@@ -28,7 +28,20 @@ pub fn supplier_rows(tab: BrowserTab) -> List<Text> {
 
 pub fn plan_rows(tab: BrowserTab) -> List<Text> { tab.texts(css(".planned tbody tr")) }
 
-pub fn order_rows(tab: BrowserTab) -> List<Text> { tab.texts(css(".orders tbody tr")) }
+// A model that has the warning sign is followed by "(at stake)".
+pub fn order_rows(tab: BrowserTab) -> List<Text> {
+  var found = tab.texts(css(".orders tbody tr"))
+  for at in 0..found.size {
+    takers = ".orders tbody tr:nth-child({at + 1}) li"
+    marked = tab.texts(css("{takers}:has([aria-label='At stake'] svg)"))
+    if marked.is_empty() { continue }
+    names = tab.texts(css(takers))
+    noted = names.map(name => if marked.has(name) { "{name} (at stake)" } else { name })
+    found[at] = found[at].replace(names.join(" "), noted.join(" "))
+  }
+
+  found
+}
 
 pub fn plan_totals(tab: BrowserTab) -> Text { tab.texts(css(".plan .totals dd")).join(" ") }
 
