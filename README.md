@@ -68,35 +68,57 @@ The rest of its rules:
 
 ## What's proved
 
-These hold for every tree of parts, set of rates and list of declarations. A sum that's too large for 64 bits panics instead, which takes a car worth some €90 million, or €9 billion in a chart's bar, or in a model's parts or an offer's orders for a month. So does an offer that would price a part under one unit or over 100 million, which none of the eight does.
+These hold for any cars, rates, declarations and offers. Each ends with the files in site/src/rules that have its claims.
 
-- A supplier counts as declared in just the months that its declarations cover, and each rate is the published one times its what-if, exactly (`scenario`).
-- A supplier is declared in every month from now to the one that it's "valid through", and not in the next. One that has expired is given the last month that it covered. A supplier is found to be ending exactly when it's declared now, and won't be in some month of the period that's asked about (`declarations`).
-- A car's content and verdict follow rules 1 to 3 with no rounding. Its margin is its share, rounded down to a hundredth of a point, less the threshold, and is negative exactly when it fails. The models are ranked by that margin (`content`, `ranking`).
-- A car's value is the sum of its parts' costs, once each. Losing declarations never makes a car qualify, and a car with none never does (`guarantees`).
-- Duty follows rule 5. For any suppliers, the duty at stake is exactly what the bill would rise by without them, and the duty saved is exactly what it would fall by if they declared (`duty`, `guarantees`).
-- The impact panel's duty is that same change in the bill, and its cars are just those whose verdicts change. It withdraws declarations if any picked supplier has one, and its duty is then never less than that supplier's own stake (`inquiry`).
-- A click on a declared supplier alone gives just its stake, and the stake on the models under any brush is never more than on them all (`inquiry`, `guarantees`).
-- The suppliers that the question is about are just those whose declarations it takes away or grants, and a car is unchanged exactly when its unrounded regional value is (`inquiry`). Keeping suppliers abroad out of the question is only tested.
-- The assemblies that are found to fall are just those that qualify before and not after, with their shares under both (`impact`).
-- The lines behind the charts have each part once, with its cost, origin, component and number of cars, and add up to the same value and regional value as the car's verdict used (`ledger`).
-- A band has just the margins between its edges, and those beyond an end of the axis that it touches. A filter keeps just the lines that match it, except in its own chart. Each label has one bar, which adds up just its own lines, origin by origin (`band`, `breakdown`).
-- Among whole percentages within ±20, the move in a currency that's named is the smallest that tips any car that was asked about. It's named with just the cars that it tips, and if a rise and a fall are as small, both are named. If none is named, none tips a car (`exchange`).
-- An offer is open to just the models that buy its part from someone else, and no choice has two offers for one part (`offers`).
-- A planned car has the same assemblies, and one part in each place. A part with a chosen offer has that supplier, country and currency, and the price that the rules give. Any other is unchanged. No old part is left beside its replacement (`offers`).
-- Outlay follows its rule. Net saving is exactly the fall in outlay, and exactly duty saved less extra parts cost (`outlay`).
-- For any model and list of offers, no allowed choice has a lower outlay than the one that the search finds, and that one reaches the cushion if any does (`search`). How ties are broken, and putting each model's choice into the plan, are only tested.
-- With the switch off, or an empty plan, the cars are exactly those on record. With it on, each is its planned car. Whatever was saved, a model takes only offers that are open to it (`plan`).
-- The list by offer has just the offers that are taken, in the order that the rules give, each with just the models that take it. Its orders are a month's cost of those cars' new parts, rounded once (`orders`).
-- A car is marked under an offer exactly when it takes it, qualifies as planned, and would fail with its other offers alone. The offer's stake is the duty on just those cars, as planned. The stake on all offers has each such car once, so it's never less than one offer's, or more than the planned cars avoid (`orders`, `offers`). Adding up the orders for "All offers" is only tested.
+Declarations and rates:
 
-**The proofs stop at the rules.** No claim says which models, month or conditions a view passes to them, or what it draws from the answer. They also take the agreement's percentages and its list of countries as they're written.
+- A supplier counts as declared in just the months that its declarations cover. Each rate is exactly the published one, moved by its what-if (`scenario`).
+- "Valid through" names the last month of a supplier's unbroken cover, and "expired after" the last month that it had cover (`declarations`).
+- A supplier is "ending" exactly when it's declared now, and won't be in one of the months that the warning looks ahead to (`declarations`).
+
+Cars and duty:
+
+- A car's regional content and verdict follow rules 1 to 3, with no rounding (`content`).
+- Its margin is its regional share less the threshold, rounded down to a hundredth of a point. That's negative exactly when it fails, and the models are ranked by it (`content`, `ranking`).
+- A car's value has each part's cost once. Losing declarations never makes a car qualify, and a car with none never does (`guarantees`).
+- Duty follows rule 5. The duty at stake on some suppliers is exactly how much more would be owed without their declarations. The duty saved is exactly how much less would be owed if they declared (`duty`, `guarantees`).
+
+Picking suppliers:
+
+- If any picked supplier has a declaration, the impact panel supposes that those are lost. If none has, it supposes that they declare. Its heading is about just the suppliers that this changes (`inquiry`).
+- Its duty is exactly the change in what's owed. That's never less than any picked supplier's own stake, and for one declared supplier it's just that stake (`inquiry`).
+- The cars that would fail or qualify are just those whose verdicts change. So are the assemblies, each with its share before and after. A car is "unchanged" exactly when its unrounded regional value is (`inquiry`, `impact`).
+
+The charts:
+
+- The brush covers just the margins between its edges. At an end of the axis, it also covers those beyond (`band`). The stake on the brushed models is never more than on the whole fleet (`guarantees`).
+- The charts start from each part of a car once, with the cost and the regional standing that the car's verdict used (`ledger`).
+- A filter keeps just the parts that match it, except in its own chart. Each supplier, country or component has one bar, which adds up just its own parts, split by how they count (`breakdown`).
+- The move that's named for a currency is the nearest to its slider that changes a car's verdict, among whole percentages within ±20. It comes with just the cars that it changes. If a rise and a fall are as near, both are named, and if none is named, none changes a verdict (`exchange`).
+
+The sourcing plan:
+
+- An offer is open to just the models that buy its part from someone else. Whatever was saved, a model takes only open offers that the plan has for it, and never two for one part (`offers`, `plan`).
+- In a planned car, each offer's part replaces the old one, with the supplier, country, currency and price that the rules give. Its other parts and its assemblies stay as they were (`offers`).
+- A model's outlay is a month's parts plus its duty. Net saving is exactly the fall in outlay, and exactly duty saved less extra parts cost (`outlay`).
+- Of the offers that it's given for a model, the search finds an allowed choice with the least outlay. That choice reaches the cushion if any does (`search`).
+- With "Apply the plan" off, or an empty plan, the cars are exactly those on record. With it on, each has the parts of the offers that it takes (`plan`).
+- "By offer" has just the offers that are taken, by greatest stake and then lowest number, each with just the models that take it. An offer's orders are a month's cost of their new parts, rounded once (`orders`).
+- A car is marked under an offer exactly when it takes it, qualifies as planned, and would fail if that offer alone were dropped. The offer's stake is the duty on just those cars, as planned (`orders`, `offers`).
+- The stake in "All offers" has each marked car once. It's never less than one offer's stake, or more than the duty that the planned cars avoid (`orders`).
+
+**Where the proofs stop:**
+
+- They cover the calculations, and not the page. That it gives them the right models, month and what-ifs, and shows their answers, is only tested.
+- The plan's proofs start from the offers that each model takes. It's only tested that a model takes every offer that was ticked or found for it, and that the search is given every open offer.
+- They take the agreement's percentages and its list of countries as they're written.
+- A sum that's too large gives an error, and not a wrong figure. That takes a car worth some €90 million, or €9 billion a month in one bar, one model's parts or one offer's orders. So does an offer that prices a part under one unit or over 100 million, which none of the eight does.
 
 ## What the compiler checks
 
 These stand behind the rule that no brush, filter or search for a supplier changes a verdict or a plan.
 
-- The rules, the data, the conditions, the masthead, the timelines, the watchlist, the sourcing plan and a model's sheet can't read the brush or the filters, or call a view that does (package.stet). The search is private to the supplier chart.
+- The rules, the data, the conditions, the masthead, the timelines, the watchlist, the sourcing plan and a model's sheet can't read the brush or the filters, or call a view that does (package.stet). Only the supplier chart can read its search box.
 - Only the timelines, the what-if sliders and the masthead can change the month or a what-if (package.stet, app.stet).
 - The plan, its panel with the list by offer, and a sheet's offers can't read the picked suppliers (package.stet). Only that panel and those offers can change the plan, and only they and the masthead can move its switch (app.stet).
 
@@ -108,8 +130,10 @@ The lanes, the impact panel, the spending charts and the currency panel have to 
 
 - That each view passes the rules the right models and conditions, and shows their answers.
 - The agreement's percentages and countries, the currencies' effects, the shape of the parts tree, and the order of lists other than the lanes.
-- That the warning is three months, and how the question is worded for each mix of suppliers.
-- The table of offers, the plan's totals, what a click on an offer would bring, and which models are named as under the cushion.
+- Picking out the models whose margins the brush covers.
+- That the warning is three months, how the question is worded for each mix of suppliers, and that it leaves out those abroad.
+- The table of offers, and which of them a model takes after a tick or a search, including how the search breaks ties.
+- The plan's totals, its margins with and without, the sum of the orders in "All offers", what a click on an offer would bring, and which models are named as under the cushion.
 - What turns the switch on and off, that every view follows it, and that the plan's panel doesn't.
 - Which offers say "Ending" or "if unticked".
 - Saving the plan: a reload, damaged text, two tabs, and a browser that won't save.
