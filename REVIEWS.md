@@ -31,3 +31,34 @@ None of these breaks a written rule, but each could mislead or cost an analyst.
 - **A plan that was made by hand can't be got back.** One click on "Find the cheapest plan", or on "Clear the plan" beside it, replaces the saved plan in every tab. Neither asks first, and there's no undo.
 - **"First to fail" misses a failure between whole percentages,** as README.md says. In November 2025, with the threshold at 81%, it gives the pound as −14%, though Curlew Electric fails from +4.11% to +4.94%. At 75%, with no plan or what-if, steps of 0.05% found no such miss in any month.
 - **"First to fail" reads as safe when every brushed model fails already.** Click "Failing", and all eight currencies say "None within ±20%".
+
+## 9 January 2027, again, at f726206
+
+One small bug, in printing. No figure on the screen was wrong. The code hasn't changed since the review above, so its findings still stand.
+
+### What was tried
+
+The built page was driven in Chromium, where the review above didn't look.
+
+- 900 random steps were compared with a new calculation, which reads only the page's data. They covered months, thresholds, currencies, brushes, both filters, picked suppliers and found plans. All of these matched: the country and component charts with their bars' lengths, each bar's split, the currencies' moves, effects and "First to fail", the watchlist, the duty by month, and the impact's assemblies and imports.
+- So did 300 sheets from those steps: their figures, margins by month, foreign parts, currencies, and every row of the opened parts tree.
+- Ticking all 27 suppliers, a declared one with a lapsed one, a search that finds nothing, and clicks at the top and bottom of every lane.
+- Double clicks and taps on a lane where the sheet's offers then appear, a sheet's slider let go outside it, and the keyboard's focus while rows reorder.
+- A browser that refuses storage, and coming back by the Back button after another tab changed the plan.
+- Scrolling an opened tree on a phone, larger text, the tables' labels from 320 to 1,300 pixels, forced colors, and printing to PDF. No other browser, screen reader or real phone was tried.
+
+### Bugs
+
+**1. Printed in portrait, the plan's figures have no labels, and aren't under their headings.**
+
+- Input: open the Avocet Electric, tick offer 6, close the sheet, and print on A4 or Letter with the default settings.
+- Right answer: €3,134,988 under "Orders" and €3,882,200 under "Duty at stake", or each with its label as on a phone. No rule mentions printing, but it's the page's only way to hand a plan to someone, and a reader can't tell which sum is which.
+- What it did: both sums were printed bare in the "Offer" column, and the other four columns were empty. In "By model", "−10.93 +3.04" and "€695,091 €3,812,200 €3,117,109" were all under "Model". The currencies' table is crowded into its first column too.
+- In landscape the columns are right. Either way, the "Every figure supposes" banner is printed over the foot of each page, and on A4 in landscape it hid the plan's total net saving.
+
+### For the owner to decide
+
+None of these breaks a written rule.
+
+- **"Clear" and the cushion don't warn of an assembly that's about to tip.** In December 2026, find the cheapest plan with a cushion of 5. Only the Merlin is named as under it. Then move the krona by −4%. The Merlin still qualifies, but Merlin Electric, Curlew Electric and Plover Electric fall from between +5.70 and +7.27 to under −5, and owe €9.2m a month. With no plan, that move also sinks Plover Electric, which is "Clear" at +9.55 and outside the opening brush, so "First to fail" leaves it out. Its sheet does say "Fails at −4%". Should the lanes or the plan mark such cars?
+- **The charts are blank in forced colors,** as in Windows' high contrast themes. The lanes' dots, the threshold's line, the bars, the months' columns and the legend's swatches all vanish, though the figures beside them stay. They're also left out of a print, unless backgrounds are turned on.
