@@ -22,6 +22,10 @@ pub fn headline_figures(tab: BrowserTab) -> List<Text> { tab.texts(css(".figures
 
 pub fn margins(tab: BrowserTab) -> List<Text> { rows(tab, [".lane .name", ".lane .margin"]) }
 
+pub fn exposed_lanes(tab: BrowserTab) -> List<Text> {
+  tab.texts(css(".lane:has([aria-label='Exposed'] svg) .name"))
+}
+
 pub fn supplier_rows(tab: BrowserTab) -> List<Text> {
   tab.texts(css(".by-supplier tr:has(.label)"))
 }
