@@ -79,6 +79,21 @@ pub fn Choices.brushed(self) -> List<Model> {
   })
 }
 
+// Tries every place on every slider, as an analyst could. The euro comes first, and has none.
+pub fn Choices.is_exposed(self, car: Model) -> Bool {
+  if @world().margin(car) < 200 { return false }
+  for slider in 1..9 {
+    for place in -20..=20 {
+      if (place - @shifts[slider]).abs() > 5 { continue }
+      var shifts = @shifts
+      shifts[slider] = place
+      if not world_in(@month, shifts, @threshold).is_free(car) { return true }
+    }
+  }
+
+  false
+}
+
 pub fn Choices.is_withdrawing(self) -> Bool {
   world = @world()
   world.without(@picked).declared.size < world.declared.size

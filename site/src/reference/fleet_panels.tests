@@ -2,7 +2,7 @@
 import test_tabs { BrowserTab, css }
 import ../data/rates { months }
 import ../rules/money { Currency }
-import ../views/reading { margins }
+import ../views/reading { exposed_lanes, margins }
 import ../wording { month_name, points, short_euros, short_month, signed }
 import ./choices { Choices }
 
@@ -62,6 +62,7 @@ pub fn expect_lanes(tab: BrowserTab, chosen: Choices) {
   (world, lineup) = (chosen.world(), chosen.lineup())
   expect tab.texts(css(".axis .threshold")) == ["{chosen.threshold}%"]
   expect margins(tab) == lineup.map(model => "{model.name} {points(world.margin(model))}")
+  expect exposed_lanes(tab) == lineup.filter(it => chosen.is_exposed(it)).map(it => it.name)
   for class in ["failing", "on_edge", "clear"] {
     expect tab.texts(css(".lane.{class} .name"))
       == lineup.filter(model => tone(world.margin(model)) == class).map(model => model.name)

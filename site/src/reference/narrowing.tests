@@ -12,7 +12,7 @@ with test_tabs
 fn verdicts(tab: BrowserTab) -> List<Text> {
   selectors: List<Text> = [
     ".figures", ".lane", ".lane.failing", ".lane.on_edge", ".lane:has(.crosses)",
-    ".impact .total strong", ".impact .cars", ".watchlist",
+    ".impact .total strong", ".impact .cars", ".watchlist", ".lane:has([aria-label='Exposed'])",
   ]
   selectors.flat_map(selector => tab.texts(css(selector)))
 }

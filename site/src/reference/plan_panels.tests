@@ -37,6 +37,13 @@ pub fn expect_plan(tab: BrowserTab, chosen: Choices) {
     (_, 0) => "No model is under the cushion."
     else => "Under the cushion: {in_a_list(short)}"
   }
+
+  exposed = models.filter(it => chosen.is_exposed(chosen.planned(it))).map(it => it.name)
+  expect tab.texts(css(".plan .exposed")).join("") == match (listed.size, exposed.size) {
+    (0, _) => ""
+    (_, 0) => "No model is exposed as planned."
+    else => "Exposed as planned: {in_a_list(exposed)}"
+  }
 }
 
 fn sums(chosen: Choices, recorded: [Model]) -> Text {

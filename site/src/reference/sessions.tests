@@ -84,6 +84,14 @@ test "the first model to fail is looked for from where each currency's slider is
   follow([:shift(:yen, -15), :shift(:zloty, 20), :brush(-20, 20), :shift(:won, 20), :month(3)])
 }
 
+test "a model is marked as exposed by moves from each slider, up to its ends, whoever is picked" {
+  set_time_limit(3m)
+  follow([
+    :pick("Kalix Cathode"), :brush(15, 16), :threshold(68), :shift(:krona, -18), :shift(:yuan, 20),
+    :offer(5, 1), :switch_plan, :month(9), :shift(:krona, 17),
+  ])
+}
+
 test "every month has the calculation's figures" {
   set_time_limit(3m)
   follow(List.filled_by(24, month => Step.month(month)))

@@ -27,8 +27,10 @@ fn expect_heading(tab: BrowserTab, chosen: Choices, model: Model) {
   margin = chosen.world().margin(model)
   verdict = if margin < 0 { "Pays duty" } else if margin < 200 { "On the edge" } else { "Clear" }
   supposing = if chosen.is_supposing() { ", supposing {suppositions(chosen)}" } else { "" }
-  expect tab.texts(css("dialog .top.{tone(margin)} > :is(h2, span)"))
-    == [model.name, verdict, "{month_name(months[chosen.month].date)}{supposing}"]
+  var words: List<Text> = [model.name, verdict]
+  if chosen.is_exposed(model) { words.push("Exposed") }
+  words.push("{month_name(months[chosen.month].date)}{supposing}")
+  expect tab.texts(css("dialog .top.{tone(margin)} > :is(h2, span)")) == words
 }
 
 pub fn expect_facts(tab: BrowserTab, chosen: Choices, model: Model) {
