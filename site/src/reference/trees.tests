@@ -10,12 +10,14 @@ import ../rules/conditions { Conditions }
 import ../rules/content { margin_of }
 import ../rules/duty { duty_owed }
 import ../rules/exchange { effect_of }
+import ../rules/exposure { is_exposed }
 import ../rules/money { Currency, one_euro }
 import ../rules/parts { Item, Model, Part }
 import ../rules/plan { cheapest_plan }
 import ../rules/scenario { Shift, WhatIf, conditions_in }
 import ../rules/search { Cushion }
 import ./calculation { World, world_in }
+import ./choices { Choices }
 import ./sourcing { best_choice }
 
 // With few suppliers and small prices, shares often fall exactly on a threshold.
@@ -90,4 +92,17 @@ test "the search finds the calculation's choice, in any month, what-if and cushi
   found = cheapest_plan([models[at]], all_offers, under, cushion)
   expect found.choice_for(models[at], all_offers).numbers()
     == best_choice(world_in(month, shifts, threshold), models[at], cushion)
+}
+
+test "just the calculation's cars are exposed, in any month and what-if" (
+  month: MonthIndex,
+  shifts: [Shift; 9],
+  threshold: Threshold,
+) {
+  set_time_limit(3m)
+  under = conditions_in(months[month], filings, WhatIf { threshold, shifts })
+  var chosen = Choices { month, threshold }
+  for at, shift in shifts { chosen.shifts[at] = shift }
+  expect models.filter(it => is_exposed(it, under, months[month], shifts)).map(it => it.name)
+    == models.filter(it => chosen.is_exposed(it)).map(it => it.name)
 }

@@ -6,7 +6,7 @@ import ./parts { Model }
 import ./scenario { Month, Shift, max_shift }
 
 // The same conditions, but with one currency at a month's rate, moved by `shift`.
-fn repriced(under: Conditions, currency: Currency, month: Month, shift: Shift) -> Conditions {
+pub fn repriced(under: Conditions, currency: Currency, month: Month, shift: Shift) -> Conditions {
   claim every other: Currency {
     result.rates[Int(other)]
       == if other == currency {

@@ -1,9 +1,15 @@
 // What must never happen to an analyst, proved for every tree of parts and every set of rates.
 import ./band { Band }
 import ./conditions { Conditions }
-import ./content { content_of, is_duty_free, qualifies, regional_value_of, value_of }
+import ./content { content_of, is_duty_free, margin_of, qualifies, regional_value_of, value_of }
+import ./declarations { Declaration }
 import ./duty { bill, duty_at_stake, duty_on, duty_owed, duty_saved, loss }
+import ./exchange { repriced }
+import ./exposure { is_exposed }
+import ./money { Currency }
 import ./parts { Item, Model, parts_in }
+import ./ranking { verdict_for }
+import ./scenario { Month, WhatIf, conditions_in }
 
 // However deeply its parts are nested, and whatever rolls up, a car is worth the sum of their
 // costs.
@@ -62,6 +68,37 @@ pub proof fn saving_is_the_fall_in_duty(models: [Model], under: Conditions, supp
     == duty_owed(models, under.including(suppliers))
 
   loss_is_the_rise_in_duty(models, under.including(suppliers), under)
+}
+
+// A car that's shown as "Clear", with no mark, pays no duty after a small move of any one slider.
+pub proof fn unmarked_is_safe(
+  model: Model,
+  month: Month,
+  declarations: [Declaration],
+  before: WhatIf,
+  after: WhatIf,
+  moved: Currency,
+) {
+  spec under = conditions_in(month, declarations, before)
+
+  require verdict_for(margin_of(model, under)) == :clear
+  require not is_exposed(model, under, month, before.shifts)
+  require moved != :euro and after.threshold == before.threshold
+  require every at in 0..9 {
+    (after.shifts[at] - before.shifts[at]).abs() <= if at == Int(moved) { 5 } else { 0 }
+  }
+
+  claim is_duty_free(model, conditions_in(month, declarations, after))
+
+  spec tried = repriced(under, moved, month, after.shifts[Int(moved)])
+  prove is_duty_free(model, tried)
+  prove every at in 0..9 {
+    tried.rates[at] == conditions_in(month, declarations, after).rates[at]
+  } by {
+    prove Int(Currency.all[at]) == at
+  }
+
+  car_fares_no_better(model, tried, conditions_in(month, declarations, after))
 }
 
 // Whether two sets of conditions are the same, but for declarations that the first one lacks.
