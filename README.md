@@ -14,6 +14,7 @@ It's written in Stet, whose pages are experimental, and it has been tried only i
 - **Brush the models** by dragging across the lanes, or with the slider or the presets. The supplier, country, component and currency charts follow. Click a country or a component to narrow the spending further. Hover over a bar, or tab to it, for its split in figures. Click a heading in the supplier chart to sort by it.
 - **Click a supplier** to see which assemblies and cars would fail without its declaration, and the duty at stake. Hollow dots show where each model would land. Tick several to lose them together. If none of them has a declaration, you see what getting one would save, for those in the region.
 - **Click a model** for its parts tree, its margin by month, and the parts and currencies that cost it points.
+- **Watch for the "Exposed" mark,** a circled exclamation point. That model is "Clear", but a small move in one currency would sink it, usually by tipping an assembly.
 - **Choose or play the month,** at the top. Under Currencies, try other rates or another threshold.
 - **Plan where to buy parts.** Tick offers on a model's sheet, or click "Find the cheapest plan" in the last panel, with a cushion if you want margin to spare. "Apply the plan" switches the rest of the page between the planned cars and those on record.
 - **See what rides on each contract** in that panel's "By offer" list. It has a month's orders, the duty that would fall due if the deal fell through, and whether the supplier's declaration is ending.
@@ -37,6 +38,7 @@ The brief left these open, and they've since been settled:
 - "First to fail" is for the brushed models. The impact panel, the watchlist and the figures at the top are for the whole fleet.
 - The question, in the impact panel and on a sheet, names or counts only the picked suppliers whose declarations it takes away or grants. A supplier abroad can't be granted one, so if all are abroad, a sheet has no what-if figure.
 - A currency's moves are tried in whole percentages, up to 20 each way. So a car that fails between two of them, and qualifies at both, is missed. In November 2025, with the threshold at 81%, the pound's first failure is given as −14%, though Curlew Electric fails at +4.15%.
+- A model is exposed exactly when it's "Clear", and would fail if one currency alone moved by up to 5 whole percentages from its slider, within ±20%. It's marked in its lane and on its sheet, whatever the brush, the filters and the picked suppliers. That changes no verdict, and the search doesn't look at it.
 - A currency's line is its published rates, and its dot is the rate in force, with any what-if. The dot stops at the drawing's edge, 13.5% from the first rate, though the figure beside it doesn't.
 - A currency's effect is found by putting it alone back to its January 2025 rate. The effects don't add up, since several can tip the same assembly.
 
@@ -62,6 +64,7 @@ The rest of its rules:
 - The panel, the offers and the search use the month and what-ifs on show. They ignore the brush, the filters, the picked suppliers and the switch.
 - The search replaces the plan, which then stays as it is. Each model gets the choice of offers, or none, with the least outlay. On a tie, fewer offers win, and then lower numbers, compared from the lowest up: 1 and 8 beat 2 and 4.
 - The cushion is 0 to 5 whole points. Above 0, only choices with at least that margin are allowed, unless a model has none, when all of its choices are. While it's above 0, the panel names every model whose planned margin is under it, with or without an offer or a search.
+- Unless the plan is empty, the panel names every car that's exposed as planned, with or without an offer, in the fleet's order. If there's none, it says so.
 - While the switch is on, every other figure, chart, stake and sheet is for the planned cars, in all 24 months. Ticking an offer or searching turns it on, and unticking leaves it as it is. Clearing the plan turns it off. So does "Back to the records", which keeps the plan and the cushion.
 - The browser keeps the plan, and its tabs share it. Each opens with the switch off and the cushion at 0.
 - Anything saved that can't be read, or isn't an open offer, is dropped, and the rest is kept. Of two saved offers for one part, the higher number stays.
@@ -82,6 +85,7 @@ Cars and duty:
 - Its margin is its regional share less the threshold, rounded down to a hundredth of a point. That's negative exactly when it fails, and the models are ranked by it (`content`, `ranking`).
 - A car's value has each part's cost once. Losing declarations never makes a car qualify, and a car with none never does (`guarantees`).
 - Duty follows rule 5. The duty at stake on some suppliers is exactly how much more would be owed without their declarations. The duty saved is exactly how much less would be owed if they declared (`duty`, `guarantees`).
+- A car is found to be exposed exactly when it meets that rule. One that's "Clear" and isn't exposed still qualifies after any one currency's slider moves by up to 5 (`exposure`, `guarantees`).
 
 Picking suppliers:
 
@@ -134,6 +138,7 @@ The lanes, the impact panel, the spending charts and the currency panel have to 
 - That the warning is three months, how the question is worded for each mix of suppliers, and that it leaves out those abroad.
 - The table of offers, and which of them a model takes after a tick or a search, including how the search breaks ties.
 - The plan's totals, its margins with and without, the sum of the orders in "All offers", what a click on an offer would bring, and which models are named as under the cushion.
+- That the lanes, the sheets and the plan's panel mark or name just the cars that are found to be exposed.
 - What turns the switch on and off, that every view follows it, and that the plan's panel doesn't.
 - Which offers say "Ending" or "if unticked".
 - Saving the plan: a reload, damaged text, two tabs, and a browser that won't save.

@@ -52,3 +52,13 @@ test "the plan's panel names the cars that are exposed as planned, whatever the 
   tab.click("Apply the plan")
   expect tab.texts(named) == [three] and exposed_lanes(tab) == ["Plover Electric"]
 }
+
+test "the mark fits between the track and the widest margin, on a phone too" {
+  tab = open_tab("/")
+  tab.resize(each(320, 1440), 800)
+  tab.type("Threshold", "72")
+  lane = ".lane:has([aria-label='Exposed'])"
+  expect tab.texts(css("{lane} .margin")).last() == "+12.55"
+  (marks, track) = (tab.bounding_boxes(css("{lane} svg")), tab.bounding_box(css(".brush")))
+  expect marks.all(mark => mark.width > 12.0 and mark.x >= track.x + track.width)
+}

@@ -1,4 +1,4 @@
-.chart { --names: 7.2rem; --values: 3.6rem; }
+.chart { --names: 7.2rem; --values: 4rem; }
 
 .axis {
   position: relative;
@@ -51,7 +51,10 @@ ol { margin: 0; padding: 0; list-style: none; }
 }
 
 .name { font-weight: 600; }
-.margin { color: var(--tone-text); font-weight: 600; text-align: right; }
+.reading { display: flex; justify-content: end; gap: 0.2rem; }
+.margin { color: var(--tone-text); font-weight: 600; }
+
+.meaning { margin: 0; color: var(--muted-foreground); font-size: 0.75rem; }
 
 .outside .name, .outside .margin { color: var(--muted-foreground); font-weight: 400; }
 .outside .track span { opacity: 0.35; }

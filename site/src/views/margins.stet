@@ -9,6 +9,7 @@ import ../state/outlook
 import ../state/picking
 import ../wording { points, signed }
 import ./brush { Brush, BrushControls }
+import ./exposure { ExposedMark, ExposureKey, is_exposed_now }
 
 pub view Margins() {
   <section class="panel margins" aria-label="Margins">
@@ -27,6 +28,7 @@ pub view Margins() {
       </div>
       <BrushControls/>
     </div>
+    <ExposureKey class="meaning"/>
   </section>
 }
 
@@ -62,7 +64,10 @@ view Lane(model: Model) {
       if @supposed != @margin { <Move from={@margin} to={@supposed}/> }
       <span class="dot" style.left="{position(@margin)}%"></span>
     </div>
-    <span class="margin">{points(@margin)}</span>
+    <span class="reading">
+      if is_exposed_now(model) { <ExposedMark role="img" aria-label="Exposed"/> }
+      <span class="margin">{points(@margin)}</span>
+    </span>
   </li>
 }
 

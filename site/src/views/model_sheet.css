@@ -14,7 +14,11 @@
   font-weight: 600;
 }
 
-.facts { display: flex; flex-wrap: wrap; gap: 0.6rem 3rem; padding-bottom: 1rem; border-bottom: 1px solid var(--border); }
+/* The mark's meaning goes beside the facts, so that a tick doesn't move the offers under them. */
+.summary { display: flex; flex-wrap: wrap; align-items: center; gap: 0.6rem 3rem; padding-bottom: 1rem; border-bottom: 1px solid var(--border); }
+.meaning { flex: 1 1 16rem; margin: 0; font-size: 0.8rem; }
+
+.facts { display: flex; flex-wrap: wrap; gap: 0.6rem 3rem; margin: 0; }
 .facts dt, .facts dd { margin: 0; color: var(--muted-foreground); font-size: 0.8rem; line-height: 1.3; }
 .facts dt + dd { color: var(--foreground); font-size: 1.45rem; font-weight: 650; }
 .facts dd.toned { color: var(--tone-text); }

@@ -14,17 +14,20 @@ import ../state/picking
 import ../state/planning
 import ../wording { euros, month_name, percent, points, what_if_text }
 import ./currency_effects { ModelCurrencies }
+import ./exposure { Exposed, ExposureKey, is_exposed_now }
 import ./offer_list { OfferList }
 import ./parts_tree { PartsTree }
 import ./timeline { MarginTimeline }
 
 pub view ModelSheet(model: Model) {
   live verdict = verdict_for(margin_of(model, outlook.under))
+  live is_exposed = is_exposed_now(model)
 
   <dialog.Sheet side={:right} class="model" aria-label={model.name} on.close={inspecting.close()}>
     <header class="top {@verdict.name}">
       <h2>{model.name}</h2>
       <span class="verdict-badge">{@verdict.label}</span>
+      if @is_exposed { <span class="verdict-badge on_edge"><Exposed/></span> }
       <span class="muted">
         {month_name(outlook.month.date)}
         if outlook.is_supposing {
@@ -35,7 +38,10 @@ pub view ModelSheet(model: Model) {
         <Icon name={icons.x}/>
       </button>
     </header>
-    <Facts model={model}/>
+    <div class="summary">
+      <Facts model={model}/>
+      if @is_exposed { <ExposureKey class="meaning"/> }
+    </div>
     <OfferList name={model.name}/>
     <div class="halves">
       <div class="half">

@@ -10,13 +10,15 @@ header { display: flex; flex-wrap: wrap; align-items: center; justify-content: s
 .totals dt { color: var(--muted-foreground); font-size: 0.8rem; }
 .totals dd { margin: 0; font-size: 1.45rem; font-weight: 600; line-height: 1.3; }
 
-.under-cushion {
+.under-cushion, .exposure {
   margin: 0;
   padding: 0.5rem 0.8rem;
   border-radius: var(--radius);
   background: color-mix(in srgb, var(--tone) 12%, transparent);
   font-size: 0.85rem;
 }
+
+.exposure small { display: block; color: var(--muted-foreground); font-size: 0.75rem; }
 
 /* These are for both lists, by offer and by model. */
 .plan :global(h3) { display: flex; flex-wrap: wrap; align-items: baseline; justify-content: space-between; gap: 0 1rem; margin: 0.4rem 0 0.2rem; font-size: 0.95rem; }

@@ -10,6 +10,7 @@ import ../state/inspecting
 import ../state/outlook
 import ../state/planning
 import ../wording { euros, in_a_list, month_name, points }
+import ./exposure { Exposed, exposure_meaning, is_exposed_now }
 import ./order_list { OrderList }
 import ./plan_figures { Margin, Saving }
 
@@ -77,6 +78,7 @@ pub view PlanPanel() {
         "The plan is empty. Tick an offer on a model's sheet, or find the cheapest plan."
       </p>
     } else {
+      <ExposedAsPlanned/>
       <OrderList/>
       <section><h3>"By model"</h3><Rows rows={@rows}/></section>
     }
@@ -100,10 +102,11 @@ view Totals(rows: List<Row>) {
   </dl>
 }
 
-// A model with no offer has no row, but it can be under the cushion too.
+// A model with no offer has no row, but it can be under the cushion or exposed too.
+live planned_cars = planning.entries.map(entry => planned(entry.model, entry.choice))
+
 view UnderCushion(cushion: Cushion) {
-  live short = planning.entries
-    .map(entry => planned(entry.model, entry.choice))
+  live short = @planned_cars
     .filter(car => is_under(cushion, car, outlook.under))
     .map(car => "{car.name} ({points(margin_of(car, outlook.under))})")
 
@@ -113,6 +116,19 @@ view UnderCushion(cushion: Cushion) {
     } else {
       <strong>"Under the cushion: "</strong>
       {in_a_list(@short)}
+    }
+  </p>
+}
+
+view ExposedAsPlanned() {
+  live names = @planned_cars.filter(car => is_exposed_now(car)).map(car => car.name)
+
+  <p class="exposure" class.on_edge={not @names.is_empty()} class.clear={@names.is_empty()}>
+    if @names.is_empty() {
+      <span class="exposed">"No model is exposed as planned."</span>
+    } else {
+      <span class="exposed"><strong><Exposed/>" as planned: "</strong>{in_a_list(@names)}</span>
+      <small>"Each is {exposure_meaning}"</small>
     }
   </p>
 }
