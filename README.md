@@ -16,7 +16,7 @@ It's written in Stet, whose pages are experimental, and it has been tried only i
 - **Click a model** for its parts tree, its margin by month, and the parts and currencies that cost it points.
 - **Watch for the "Exposed" mark,** a circled exclamation point. That model is "Clear", but a small move in one currency would sink it, usually by tipping an assembly.
 - **Choose or play the month,** at the top. Under Currencies, try other rates or another threshold.
-- **Plan where to buy parts.** Tick offers on a model's sheet, or click "Find the cheapest plan" in the last panel, with a cushion if you want margin to spare. "Apply the plan" switches the rest of the page between the planned cars and those on record.
+- **Plan where to buy parts.** Tick offers on a model's sheet, or click "Find the cheapest plan" in the last panel, with a cushion if you want margin to spare. "Apply the plan" switches the rest of the page between the planned cars and those on record, and "Undo" takes back your latest change.
 - **See what rides on each contract** in that panel's "By offer" list. It has a month's orders, the duty that would fall due if the deal fell through, and whether the supplier's declaration is ending.
 
 Try Vistula Cells, which holds up five batteries. Then move the yen by 1%, and watch the Heron Van.
@@ -50,6 +50,7 @@ These always hold:
 - Net saving is exactly duty saved less extra parts cost, and a car never has both an old part and its replacement.
 - With "Apply the plan" off, or an empty plan, every other figure is for the cars on record.
 - An offer's stake is on just those cars that take it, qualify as planned, and would fail without it.
+- Undo restores exactly the plan that was there before, and never overwrites a change that another tab has made since.
 - The list by offer is the same whatever the switch, the brush, the filters and the picked suppliers.
 
 The rest of its rules:
@@ -67,6 +68,8 @@ The rest of its rules:
 - Unless the plan is empty, the panel names every car that's exposed as planned, with or without an offer, in the fleet's order. If there's none, it says so.
 - While the switch is on, every other figure, chart, stake and sheet is for the planned cars, in all 24 months. Ticking an offer or searching turns it on, and unticking leaves it as it is. Clearing the plan turns it off. So does "Back to the records", which keeps the plan and the cushion.
 - The browser keeps the plan, and its tabs share it. Each opens with the switch off and the cushion at 0.
+- Each click on "Undo" takes back this tab's latest remaining search, clearing, tick or untick, and puts the switch as it was just before. It leaves the cushion, the month and the what-ifs alone. The restored plan is saved and shared like any other.
+- A click that left every model's offers as they were doesn't count as a change, in this tab or in another. A reload, or another tab's change, leaves nothing to undo, and the button is disabled. If a tab was asleep and missed that change, its next "Undo" only shows the newer plan.
 - Anything saved that can't be read, or isn't an open offer, is dropped, and the rest is kept. Of two saved offers for one part, the higher number stays.
 
 ## What's proved
@@ -110,6 +113,7 @@ The sourcing plan:
 - "By offer" has just the offers that are taken, by greatest stake and then lowest number, each with just the models that take it. An offer's orders are a month's cost of their new parts, rounded once (`orders`).
 - A car is marked under an offer exactly when it takes it, qualifies as planned, and would fail if that offer alone were dropped. The offer's stake is the duty on just those cars, as planned (`orders`, `offers`).
 - The stake in "All offers" has each marked car once. It's never less than one offer's stake, or more than the duty that the planned cars avoid (`orders`).
+- Undoing gives back the plan and the switch from before each recorded change, latest first. If the saved plan isn't the one that this tab last knew, it's left alone, and nothing more can be undone (`history`, `plan`).
 
 **Where the proofs stop:**
 
@@ -125,6 +129,7 @@ These stand behind the rule that no brush, filter or search for a supplier chang
 - The rules, the data, the conditions, the masthead, the timelines, the watchlist, the sourcing plan and a model's sheet can't read the brush or the filters, or call a view that does (package.stet). Only the supplier chart can read its search box.
 - Only the timelines, the what-if sliders and the masthead can change the month or a what-if (package.stet, app.stet).
 - The plan, its panel with the list by offer, and a sheet's offers can't read the picked suppliers (package.stet). Only that panel and those offers can change the plan, and only they and the masthead can move its switch (app.stet).
+- Nothing saves the plan but Undo, and the one function that records a change for it (app.stet).
 
 The lanes, the impact panel, the spending charts and the currency panel have to read the brush, and app.stet could pass on what they've read. So for what those show, the rule is only tested.
 
@@ -142,6 +147,7 @@ The lanes, the impact panel, the spending charts and the currency panel have to 
 - What turns the switch on and off, that every view follows it, and that the plan's panel doesn't.
 - Which offers say "Ending" or "if unticked".
 - Saving the plan: a reload, damaged text, two tabs, and a browser that won't save.
+- That Undo is given the saved plan and the switch, and that its answer is saved. Two tabs take turns in random sessions. A browser has no lock on its storage, so if they saved within a few milliseconds of each other, one change could still be lost.
 - The assemblies' meters and the currencies' dots.
 - The lengths of bars, stems and columns, in a few fixed states only, and the brush's gestures.
 - That both stakes, the plan's two lists, the offers and the currencies' cards fit on a phone, that a sheet's close button stays in its corner, and that the slider's thumbs are under the band's edges.
@@ -158,5 +164,6 @@ In site/src, `rules/` has the rules and their proofs, `data/` the made-up fleet 
 It uses Stet's look, data_table, tree_view, range_slider, dialog, tooltips and icons. It leaves out these parts:
 
 - data_table, for the lanes, the bar charts and the short lists of cars and declarations. They're charts or two-line entries in a fixed order. The supplier table also has its own ticks, since the table's selection drops rows that a filter hides, and the watchlist has to set it. So do the offers, since the plan sets theirs.
+- undo, since the plan's history has to check the saved plan at each step, and the proofs have to see those steps.
 - panes and zoomable, since the layout reflows and the axis is fixed.
 - combobox's MultiSelect, since suppliers are ticked in their chart, and shortcuts, tabs and toasts, which have no job here.

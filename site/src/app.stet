@@ -28,7 +28,11 @@ claim never uses outlook.reset_what_if except [Masthead]
 claim never uses planning.toggle except [OfferList]
 claim never uses planning.find_cheapest except [PlanPanel]
 claim never uses planning.clear except [PlanPanel]
+claim never uses planning.undo except [PlanPanel]
 claim never uses planning.set_applied except [PlanPanel, Masthead]
+
+// No change to the plan can go around the history that Undo works from.
+claim never uses Storage.set except [planning.change_plan, planning.undo]
 
 view Page() {
   <div class="app">

@@ -12,6 +12,13 @@ pub Pick is Json
 pub data Plan { picks: List<Pick> = [] }
 pub Plan is Json
 
+// The order of the picks depends on how a plan was made, and means nothing.
+pub fn Plan.is_same_as(self, other: Plan) -> Bool {
+  claim result == every pick: Pick { @picks.has(pick) == other.picks.has(pick) }
+
+  @picks.all(pick => other.picks.has(pick)) and other.picks.all(pick => @picks.has(pick))
+}
+
 // A model as it is on record, and the offers that the plan has for it.
 pub data Entry { model: Model, choice: Choice }
 

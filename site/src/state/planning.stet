@@ -3,17 +3,25 @@ import storage
 import ../data/fleet { models }
 import ../data/offer_table { all_offers }
 import ../rules/conditions { Conditions }
+import ../rules/history { History, Snapshot }
 import ../rules/offers { Offer }
 import ../rules/parts { Model }
 import ../rules/plan { Entry, Plan, cheapest_plan, read_plan }
 import ../rules/search { Cushion }
 
-live saved = storage.slot("sourcing-plan", Plan {}, from_text: read_saved)
+live saved =
+  storage.slot("sourcing-plan", Plan {}, from_text: read_saved, on.outside_change: catch_up())
 
 fn read_saved(text: Str) -> Plan? { read_plan(text, models, all_offers) }
 
 // This is never saved, so that nobody opens the page and takes a plan for fact.
 pub var is_applied = false
+
+var history = History()
+
+pub live can_undo = not @history.earlier.is_empty()
+
+fn catch_up() { @history.catch_up(@saved.value) }
 
 pub live cars = @saved.value.cars(models, all_offers, @is_applied)
 
@@ -24,19 +32,45 @@ pub fn entry_for(name: Str) -> Entry {
   @entries.first_where(entry => entry.model.name == name) else panic("every model has an entry")
 }
 
+// Every change goes through this, so that it can be undone. It starts from the newest saved plan,
+// which this tab may not have heard of yet.
+fn change_plan(make_change: pure fn(edit Plan)) {
+  (before, after) = @saved.change(it => {
+    found = copy it
+    make_change(edit it)
+    (found, copy it)
+  })
+
+  @history.record(Snapshot { plan: before, is_applied: @is_applied }, after)
+}
+
 pub fn toggle(model: Model, offer: Offer) {
-  @saved.change(it => it.toggle(model, all_offers, offer))
+  change_plan(it => it.toggle(model, all_offers, offer))
   if entry_for(model.name).choice.offers.has(offer) { @is_applied = true }
 }
 
 pub fn find_cheapest(under: Conditions, cushion: Cushion) {
-  @saved.set(cheapest_plan(models, all_offers, under, cushion))
+  cheapest = cheapest_plan(models, all_offers, under, cushion)
+  change_plan(it => it = copy cheapest)
   @is_applied = true
 }
 
 pub fn clear() {
-  @saved.set(Plan {})
+  change_plan(it => it = Plan {})
   @is_applied = false
+}
+
+pub fn undo() {
+  // The closure is run again if another tab saves meanwhile, so it works on a copy.
+  so_far = copy @history
+  (rest, was_applied) = @saved.change(it => {
+    var left = copy so_far
+    switch = left.undo(edit it)
+    (left, switch)
+  })
+
+  @history = rest
+  if was_applied is some(is_on) { @is_applied = is_on }
 }
 
 pub fn set_applied(is_on: Bool) { @is_applied = is_on }

@@ -60,6 +60,7 @@ pub view PlanPanel() {
           "Find the cheapest plan"
         </button>
         <button on.click={planning.clear()}>"Clear the plan"</button>
+        <button disabled={not planning.can_undo} on.click={planning.undo()}>"Undo"</button>
         <label>
           <input
             type="checkbox"
