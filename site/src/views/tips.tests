@@ -1,3 +1,4 @@
+import random { Rng }
 import test_tabs { BrowserTab, css, open_tab, role, wait }
 
 with test_tabs
@@ -52,4 +53,54 @@ test "a tooltip doesn't keep its figures when a currency moves" {
   tab.hover(japan)
   wait(1s)
   expect tips(tab) == [moved]
+}
+
+// One of each kind of element that has figures in its tooltip.
+const holders: List<Text> = [
+  ".by-country .bar-row:first-child",
+  ".by-component .bar-row:first-child",
+  ".by-supplier tbody tr:first-child .label",
+  ".impact .import:first-child",
+  ".duty-timeline .month:last-child",
+]
+
+// None of these is a press or a key, at which the widget would hide the tooltip by itself.
+fn disturb(tab: BrowserTab, edit rng: Rng) {
+  match rng.below(5) {
+    0 => tab.type("Month", "{rng.below(24)}")
+    1 => tab.type("Move the Yen", "{rng.between(-20, 20)}")
+    2 => tab.type("Threshold", "{rng.between(70, 80)}")
+    3 => tab.type("Least margin", "{rng.between(-20, -10)}")
+    else => {
+      pick = `{"model":"Plover","offer":` + "{rng.between(1, 4)}}"
+      tab.store(:local, "sourcing-plan", `{"picks":[` + pick + "]}")
+    }
+  }
+}
+
+test "whatever changes under it, an open tooltip says what its element says now" {
+  set_time_limit(3m)
+  at = each(0..holders.size)
+  tab = open_tall_tab()
+  for control in ["All", "Kitano Precision", "Apply the plan"] { tab.click(control) }
+
+  var rng = random.new(at), changes = 0
+  for _ in 0..12 {
+    tab.hover(css("h1"))
+    tab.hover(css(holders[at]))
+    wait(1s)
+    before = tips(tab)
+    expect before == [tab.attribute(css(holders[at]), "data-tip") else ""]
+
+    disturb(tab, edit rng)
+    if tab.attribute(css(holders[at]), "data-tip") != before[0] { changes += 1 }
+    for pause in [0s, 1s] {
+      wait(pause)
+      for tip in tips(tab) {
+        expect tab.attribute(css("[data-tip][aria-describedby]"), "data-tip") == tip
+      }
+    }
+  }
+
+  expect changes > 0
 }
