@@ -39,6 +39,7 @@ The brief left these open, and they've since been settled:
 - The question, in the impact panel and on a sheet, names or counts only the picked suppliers whose declarations it takes away or grants. A supplier abroad can't be granted one, so if all are abroad, a sheet has no what-if figure.
 - A currency's moves are tried in whole percentages, up to 20 each way. So a car that fails between two of them, and qualifies at both, is missed. In November 2025, with the threshold at 81%, the pound's first failure is given as −14%, though Curlew Electric fails at +4.15%.
 - A model is exposed exactly when it's "Clear", and would fail if one currency alone moved by up to 5 whole percentages from its slider, within ±20%. It's marked in its lane and on its sheet, whatever the brush, the filters and the picked suppliers. That changes no verdict, and the search doesn't look at it.
+- An open tooltip closes as soon as its figures change.
 - A currency's line is its published rates, and its dot is the rate in force, with any what-if. The dot stops at the drawing's edge, 13.5% from the first rate, though the figure beside it doesn't.
 - A currency's effect is found by putting it alone back to its January 2025 rate. The effects don't add up, since several can tip the same assembly.
 
@@ -148,6 +149,7 @@ The lanes, the impact panel, the spending charts and the currency panel have to 
 - Which offers say "Ending" or "if unticked".
 - Saving the plan: a reload, damaged text, two tabs, and a browser that won't save.
 - That Undo is given the saved plan and the switch, and that its answer is saved. Two tabs take turns in random sessions. A browser has no lock on its storage, so if they saved within a few milliseconds of each other, one change could still be lost.
+- That no open tooltip keeps old figures, when the month, a what-if, the brush or another tab's plan changes.
 - The assemblies' meters and the currencies' dots.
 - The lengths of bars, stems and columns, in a few fixed states only, and the brush's gestures.
 - That both stakes, the plan's two lists, the offers and the currencies' cards fit on a phone, that a sheet's close button stays in its corner, and that the slider's thumbs are under the band's edges.

@@ -1,4 +1,3 @@
-import widgets/tooltips { Tooltips }
 import ./state/inspecting
 import ./state/outlook
 import ./state/picking
@@ -14,6 +13,7 @@ import ./views/spending { Key, Spending }
 import ./views/supplier_chart { SupplierChart }
 import ./views/terms { Terms }
 import ./views/timeline { DutyTimeline, MarginTimeline }
+import ./views/tips { Tips }
 import ./views/watchlist { Watchlist }
 import ./views/what_ifs { ShiftSlider, ThresholdSlider }
 
@@ -52,6 +52,6 @@ view Page() {
       <Terms/>
     </main>
     if inspecting.opened is some(model) { <ModelSheet key={model.name} model={model}/> }
-    <Tooltips popup_class="tip"/>
+    <Tips/>
   </div>
 }

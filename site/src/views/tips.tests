@@ -61,7 +61,7 @@ const holders: List<Text> = [
   ".by-component .bar-row:first-child",
   ".by-supplier tbody tr:first-child .label",
   ".impact .import:first-child",
-  ".duty-timeline .month:last-child",
+  ".duty-timeline .month:nth-child(24)",
 ]
 
 // None of these is a press or a key, at which the widget would hide the tooltip by itself.
