@@ -1,4 +1,5 @@
-import test_tabs { BoundingBox, BrowserTab, css, open_tab }
+import test_tabs { BoundingBox, BrowserTab, css, open_tab, wait }
+import ./reference/sheet_panels { open_every_branch }
 import ./views/reading { offer_tick }
 
 with test_tabs
@@ -6,6 +7,9 @@ with test_tabs
 // In pixels, what the browser's default margins leave of A4.
 const upright = (717, 1046)
 const sideways = (1046, 717)
+
+// The last two are Letter.
+const papers = [upright, sideways, (739, 979), (979, 739)]
 
 fn put_on(tab: BrowserTab, paper: (Int, Int)) {
   tab.resize(paper.0, paper.1)
@@ -68,4 +72,94 @@ test "a printout says that it supposes the plan, and that covers nothing" {
   expect tab.texts(css(".what-if p")) == ["Every figure supposes the sourcing plan"]
   banner = tab.bounding_box(css(".what-if"))
   expect not tab.bounding_boxes(css(".masthead, .key, .panel")).any(it => it.overlaps(banner))
+}
+
+// A point's leeway allows for rounding.
+fn shrunk(box: BoundingBox) -> BoundingBox {
+  BoundingBox { x: box.x + 1.0, y: box.y + 1.0, width: box.width - 2.0, height: box.height - 2.0 }
+}
+
+fn holds(outer: BoundingBox, inner: BoundingBox) -> Bool {
+  (outer.x <= inner.x and inner.x + inner.width <= outer.x + outer.width)
+    and (outer.y <= inner.y and inner.y + inner.height <= outer.y + outer.height)
+}
+
+// Between them, these hold all that's written, and none is inside another.
+const lines = ":is(h1, h2, h3, p, dt, dd, th, td, li, .bar-row, .watchlist .entry, [role=treeitem]):not(:is(td, li) *)"
+
+// A line that a scrolling box has cut off shows up here as lying over what follows, or outside.
+fn expect_readable(tab: BrowserTab, part: Str) {
+  whole = tab.bounding_box(css(part))
+  boxes = tab.bounding_boxes(css("{part} {lines}")).map(box => shrunk(box))
+  expect boxes.filter(box => not holds(whole, box)) == []
+  for at, box in boxes {
+    expect boxes[..at].filter(other => other.overlaps(box)) == []
+  }
+
+  expect not tab.overflows_horizontally(css("html, {part}, {part} :is(td, th, li, p, dd, span)"))
+
+  // Every cell of every table is in a column that has a heading.
+  headings = tab.bounding_boxes(css("{part} th"))
+  for cell in tab.bounding_boxes(css("{part} td")) {
+    expect headings.any(heading => is_under(cell, heading))
+  }
+}
+
+// These have the most rows and the longest figures.
+fn open_with_large_plan() -> BrowserTab {
+  tab = open_tab("/")
+  tab.resize(1440, 4000)
+  tab.type("Threshold", "85")
+  tab.type("Cushion", "5")
+  tab.click("Find the cheapest plan")
+  tab.type("Threshold", "78")
+  for currency in ["Złoty", "Koruna", "Krona", "Pound", "Yuan", "Yen", "Won", "Dollar"] {
+    tab.type("Move the {currency}", "1")
+  }
+
+  tab.click("All")
+  tab
+}
+
+const picks: List<List<Text>> = [
+  [],
+  ["Kitano Precision"],
+  [
+    "Vistula Cells", "Saale Steel", "Sázava Gears", "Kalix Cathode", "Odra Seating",
+    "Penrose Chassis", "Harzer Brakes", "Isar Thermal",
+  ],
+]
+
+test "on any paper, nothing on the page is covered, cut off or out of its column" {
+  set_time_limit(3m)
+  tab = open_with_large_plan()
+  for supplier in picks[each(0..picks.size)] { tab.click("Include {supplier}") }
+  tab.hover(css(".by-country .bar-row:first-child"))
+  wait(1s)
+  expect tab.is_visible(css(".tip"))
+  tab.set_printing(true)
+  expect not tab.is_visible(css(".tip"))
+
+  for paper in papers {
+    put_on(tab, paper)
+    expect_readable(tab, ".app")
+    for panel in tab.bounding_boxes(css(".panel")) {
+      expect tab.bounding_boxes(css(".panel")).count(other => other.overlaps(shrunk(panel))) == 1
+    }
+  }
+}
+
+test "on any paper, nothing on a sheet is covered, cut off or out of its column" {
+  set_time_limit(3m)
+  tab = open_with_large_plan()
+  tab.click("Include Vistula Cells")
+  tab.click(css(".lane .name", text: each("Avocet Hybrid", "Merlin Electric")))
+  open_every_branch(tab)
+  branches = tab.texts(css("[role=treeitem]"))
+  for paper in papers {
+    put_on(tab, paper)
+    expect_readable(tab, "dialog")
+    expect not tab.is_visible(css(".masthead, .applied, .what-if, main"))
+    expect tab.texts(css("[role=treeitem]")) == branches
+  }
 }
