@@ -6,7 +6,7 @@ It's written in Stet, whose pages are experimental, and it has been tried only i
 
     stet run --watch    # serves it at http://127.0.0.1:8080, and needs Node 22.15 or later
     stet prove          # proves the claims
-    stet test           # runs the tests, most of the page's in Chromium
+    stet test --scripts # runs the tests, most of the page's in Chromium, and needs Python 3.10 or later
     stet release        # writes the site to site/dist
 
 ## Using it
@@ -18,6 +18,7 @@ It's written in Stet, whose pages are experimental, and it has been tried only i
 - **Choose or play the month,** at the top. Under Currencies, try other rates or another threshold.
 - **Plan where to buy parts.** Tick offers on a model's sheet, or click "Find the cheapest plan" in the last panel, with a cushion if you want margin to spare. "Apply the plan" switches the rest of the page between the planned cars and those on record, and "Undo" takes back your latest change.
 - **See what rides on each contract** in that panel's "By offer" list. It has a month's orders, the duty that would fall due if the deal fell through, and whether the supplier's declaration is ending.
+- **Print the page** to hand a plan on. If a model's sheet is open, it's printed alone.
 
 Try Vistula Cells, which holds up five batteries. Then move the yen by 1%, and watch the Heron Van.
 
@@ -40,6 +41,7 @@ The brief left these open, and they've since been settled:
 - A currency's moves are tried in whole percentages, up to 20 each way. So a car that fails between two of them, and qualifies at both, is missed. In November 2025, with the threshold at 81%, the pound's first failure is given as −14%, though Curlew Electric fails at +4.15%.
 - A model is exposed exactly when it's "Clear", and would fail if one currency alone moved by up to 5 whole percentages from its slider, within ±20%. It's marked in its lane and on its sheet, whatever the brush, the filters and the picked suppliers. That changes no verdict, and the search doesn't look at it.
 - An open tooltip closes as soon as its figures change.
+- On A4 or Letter, either way up and with the default settings, a printout has each figure under its heading or with its label. It has the charts' bars, dots and legend, and every row of a list that scrolls on the screen. What the figures suppose is said once, at the top, and covers nothing.
 - A currency's line is its published rates, and its dot is the rate in force, with any what-if. The dot stops at the drawing's edge, 13.5% from the first rate, though the figure beside it doesn't.
 - A currency's effect is found by putting it alone back to its January 2025 rate. The effects don't add up, since several can tip the same assembly.
 
@@ -154,10 +156,11 @@ The lanes, the impact panel, the spending charts and the currency panel have to 
 - The lengths of bars, stems and columns, in a few fixed states only, and the brush's gestures.
 - That both stakes, the plan's two lists, the offers and the currencies' cards fit on a phone, that a sheet's close button stays in its corner, and that the slider's thumbs are under the band's edges.
 - That no text is cut off at widths from 360 to 1,440 pixels, and that the keyboard can reach what the tooltips say.
+- That nothing in a printout is covered, cut off or out of its column, at each paper's width. test/printout.py prints real PDFs, and checks that they need no "Background graphics". Where the pages break has only been looked at.
 
 Other tests cover the wording of numbers, the reading of the rates, and what the page takes for granted about its data, such as that no supplier abroad has a declaration.
 
-Touch has been tried only in Chromium's imitation of a phone. The band's edges are too narrow for a finger there, so use the slider, and a finger has no way to rest on a bar for its tooltip. Screen readers haven't been tried.
+Touch has been tried only in Chromium's imitation of a phone. The band's edges are too narrow for a finger there, so use the slider, and a finger has no way to rest on a bar for its tooltip. Screen readers haven't been tried. The charts aren't drawn for high-contrast themes, in which their bars and dots vanish, though the figures beside them stay.
 
 ## The code
 

@@ -107,8 +107,9 @@ main { max-width: 110rem; margin-inline: auto; padding: 0.4rem var(--page-gutter
 button.name { min-height: 0; font-size: inherit; text-align: left; white-space: nowrap; }
 button.name:hover { text-decoration: underline; }
 
-/* A card with several figures has them side by side, each under its label. */
-@media (max-width: 48rem) {
+/* A card with several figures has them side by side, each under its label. A table only becomes
+   cards on a screen, so a rule for cards must never reach paper, however narrow that is. */
+@media screen and (max-width: 48rem) {
   .tiled tbody tr { display: grid; grid-template-columns: repeat(3, 1fr); gap: 0.3rem; }
   .tiled tbody td { display: block; grid-column: auto; width: auto; min-height: 0; margin: 0; padding: 0; }
   .tiled tbody td::before { display: block; float: none; width: auto; margin: 0; padding: 0; font-size: 0.72rem; white-space: nowrap; }
@@ -120,6 +121,20 @@ button.name:hover { text-decoration: underline; }
 .tip { pointer-events: none; }
 
 .nothing { margin: auto; padding: 1.5rem; color: var(--muted-foreground); text-align: center; }
+
+@media print {
+  /* The bars, dots and swatches are backgrounds, which a browser leaves out unless it's told. */
+  :root { print-color-adjust: exact; -webkit-print-color-adjust: exact; }
+  html, body { background: none; }
+  main { padding: 0.4rem 0 0; }
+
+  /* Figures stay with their headings. A table that's too long for one sheet repeats its own. */
+  section:not(.order-list), header, dl, tr, li, [role="treeitem"] { break-inside: avoid; }
+  h3 { break-after: avoid; }
+
+  /* A model's sheet is printed alone. */
+  .tip, .app:has(> dialog) > :not(dialog) { display: none; }
+}
 
 @media (prefers-reduced-motion: reduce) {
   * { transition: none !important; }

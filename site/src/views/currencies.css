@@ -5,7 +5,7 @@ header > div { flex: 1 1 24rem; }
 .rates :global(tr) { --row-background: var(--card); height: auto; }
 .rates :global(th) { background: var(--card); line-height: 1.15; white-space: normal; }
 
-@media (width > 48rem) {
+@media print, (width > 48rem) {
   .cards-note { display: none; }
   .rates :global(table) { table-layout: fixed; }
   .rates :global(th:first-child) { width: 7rem; }
@@ -15,8 +15,14 @@ header > div { flex: 1 1 24rem; }
   .rates :global(td:nth-child(4)), .rates :global(th:nth-child(4)) { padding-left: 1.5rem; }
 }
 
+/* Paper leaves out the sliders, which gives "First to fail" their room. */
+@media print {
+  .rates :global(input) { display: none; }
+  .rates :global(th:nth-child(5)) { width: 4.5rem; }
+}
+
 /* A card has its rate beside its name, and short labels. The note above says what they leave out. */
-@media (max-width: 48rem) {
+@media screen and (max-width: 48rem) {
   .rates :global(tbody tr) { display: grid; grid-template-columns: 1fr auto; gap: 0.2rem 0; padding-block: 0.5rem; }
   .rates :global(tbody tr::before), .rates :global(tbody tr::after) { content: none; }
   .rates :global(tbody td) { display: grid; grid-area: auto; align-items: center; width: auto; min-height: 0; margin: 0; padding: 0; }

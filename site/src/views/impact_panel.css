@@ -13,7 +13,6 @@
 .total strong { color: var(--tone-text); font-size: 1.6rem; letter-spacing: -0.02em; }
 .total small { display: block; color: var(--muted-foreground); font-size: 0.8rem; }
 
-.cars { flex: 1 1 0; min-height: 12rem; margin-right: -0.6rem; padding-right: 0.6rem; overflow-y: auto; }
 .cars p { margin: 0.2rem 0 0.7rem; font-size: 0.85rem; }
 h3 { margin: 0.2rem 0 0.3rem; font-size: 0.85rem; }
 ul { margin: 0 0 0.9rem; padding: 0; list-style: none; }
@@ -53,10 +52,14 @@ li {
 
 .assembly small { color: var(--muted-foreground); font-size: inherit; }
 
-/* A long list of picked suppliers scrolls, so that it leaves room for the cars. */
-header { max-height: 9rem; margin: -0.4rem; padding: 0.4rem; overflow-y: auto; }
+@media screen {
+  .cars { flex: 1 1 0; min-height: 12rem; margin-right: -0.6rem; padding-right: 0.6rem; overflow-y: auto; }
+
+  /* A long list of picked suppliers scrolls, so that it leaves room for the cars. */
+  header { max-height: 9rem; margin: -0.4rem; padding: 0.4rem; overflow-y: auto; }
+}
 
 /* Here the panel has a row to itself, and no neighbor to give it a height. */
-@media (max-width: 76rem) {
+@media screen and (max-width: 76rem) {
   .cars { flex: none; min-height: 0; max-height: 22rem; }
 }

@@ -63,3 +63,12 @@ h1 { margin: 0.1rem 0 0.2rem; font-size: 1.6rem; letter-spacing: -0.02em; }
   .masthead { grid-template-columns: minmax(0, 1fr); }
   .figures { grid-template-columns: 1fr 1fr; }
 }
+
+@media print {
+  .masthead { row-gap: 0.6rem; }
+  .figures { grid-template-columns: repeat(4, auto); }
+
+  /* If it floated, it would lie over the foot of every sheet of paper. */
+  .what-if { position: static; width: auto; padding: 0.3rem var(--page-gutter); border-radius: 0; box-shadow: none; }
+  .what-if button { display: none; }
+}

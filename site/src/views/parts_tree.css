@@ -1,4 +1,5 @@
-.tree { flex: 1 1 0; min-height: 26rem; overflow: auto; font-size: 0.85rem; }
+.tree { font-size: 0.85rem; }
+@media screen { .tree { flex: 1 1 0; min-height: 26rem; overflow: auto; } }
 
 /* A row grows when its words wrap. */
 .tree :global([role="treeitem"]) { height: auto; min-height: 1.75rem; }

@@ -26,12 +26,12 @@ header { display: flex; flex-wrap: wrap; align-items: center; justify-content: s
 .plan :global(tr) { --row-background: var(--card); height: auto; }
 .plan :global(th) { background: var(--card); line-height: 1.15; white-space: normal; }
 
-@media (width > 48rem) {
+@media print, (width > 48rem) {
   .plan :global(td), .plan :global(th) { height: 2rem; padding: 0.2rem 0.5rem; }
 }
 
 /* A card has the margins on one line, and the sums on the next. */
-@media (max-width: 48rem) {
+@media screen and (max-width: 48rem) {
   .planned :global(tbody td:nth-child(5)) { grid-column: 1; }
 }
 

@@ -2,8 +2,12 @@
 .title > :global(:last-child) { translate: 0 -4px; }
 .title :global(input) { width: 10rem; min-height: 0; height: 1.6rem; font-size: 0.85rem; }
 
-/* The table takes the height that its neighbors leave it, and scrolls. */
-.scroller { flex: 1 1 0; min-height: 24rem; margin-inline: -0.85rem; overflow: auto; border: 0; font-size: 0.85rem; }
+/* The table takes the height that its neighbors leave it, and scrolls. Paper has every row. */
+@media screen {
+  .scroller { flex: 1 1 0; min-height: 24rem; overflow: auto; }
+}
+
+.scroller { margin-inline: -0.85rem; border: 0; font-size: 0.85rem; }
 .scroller :global(tr) { --row-background: var(--card); position: relative; height: 1.65rem; }
 .scroller :global(td), .scroller :global(th) { height: auto; padding: 0 0.25rem; }
 .scroller :global(td) { border: 0; }
@@ -20,6 +24,7 @@
 .scroller :global(th + th button) { width: min-content; max-width: none; text-align: right; }
 .scroller :global(th + th button span) { white-space: normal; }
 .scroller :global(th + th svg) { position: absolute; right: 2.55rem; bottom: 0.25rem; }
+@media print { .scroller :global(th svg) { display: none; } }
 
 .supplier { display: flex; align-items: center; gap: 0.45rem; }
 .supplier input { position: relative; z-index: 1; margin: 0; }
