@@ -64,7 +64,23 @@ test "another threshold moves every margin" {
 test "with nothing brushed, no currency has an effect" {
   tab = open_tab("/")
   tab.type("Least margin", "2")
-  expect listed(tab)[0] == "PLN −9.5% 0.00 None within ±20%"
+  expect listed(tab)[0] == "PLN −9.5% 0.00 No model is brushed"
+}
+
+test "“First to fail” says so when the brushed models all fail, or there are none" {
+  tab = open_tab("/")
+  first = css(".rates .tipping")
+  tab.click("Failing")
+  expect tab.texts(first) == List.filled(8, "All fail already")
+  tab.type("Greatest margin", "16")
+  tab.type("Least margin", "15")
+  expect tab.texts(first) == List.filled(8, "No model is brushed")
+  tab.click("Nearest")
+  expect tab.texts(first)[5] == "Heron Van at +1%"
+  tab.type("Cushion", "5")
+  tab.click("Find the cheapest plan")
+  expect tab.texts(css(".lane:not(.outside) .name")) == ["Merlin"]
+  expect tab.texts(first)[2] == "None within ±20%"
 }
 
 test "a model's sheet shows the currencies that tipped it, and what would tip it back" {
