@@ -12,6 +12,14 @@ const moving = Currency.all.filter(currency => currency != :euro)
 pub fn expect_currencies(tab: BrowserTab, chosen: Choices) {
   (world, brushed) = (chosen.world(), chosen.brushed())
   free = brushed.filter(model => world.is_free(model))
+
+  // Only a model that qualifies can be said to withstand every move.
+  otherwise = match (brushed.size, free.size) {
+    (0, _) => "No model is brushed"
+    (_, 0) => "All fail already"
+    else => "None within ±20%"
+  }
+
   expected = moving.map(currency => {
     rise = F64(world.rates[Int(currency)]) / F64(months[0].quotes[Int(currency)]) - 100.0
     effect = brushed.sum(model => world.effect(currency, model)) / F64(max(1, brushed.size))
@@ -21,7 +29,7 @@ pub fn expect_currencies(tab: BrowserTab, chosen: Choices) {
       Text(currency.code),
       "{change(rise, places: 1)}%",
       change(effect),
-      if first.is_empty() { "None within ±20%" } else { first.join("; ") },
+      if first.is_empty() { otherwise } else { first.join("; ") },
       "{signed(chosen.shifts[Int(currency)])}%",
     ].join(" ")
   })
