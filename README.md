@@ -36,7 +36,7 @@ The brief left these open, and they've since been settled:
 - A declaration covers all of a supplier's regional parts, for whole months, and makes none of them regional before its first month.
 - A supplier's cover runs on through declarations that overlap or follow in the very next month, and a single uncovered month breaks it. "Valid through" names the last month of that cover. A supplier is listed as ending exactly when it's declared now and won't be in one of the next three months.
 - The supplier chart gives a declared supplier two stakes, for the brushed models and for the whole fleet. The fleet's is what a click on that supplier alone shows, whatever the brush and filters, and is never the smaller. The rows start in order of brushed stake, then fleet stake, then spend. "All at once" has both stakes for the listed suppliers together.
-- "First to fail" is for the brushed models. The impact panel, the watchlist and the figures at the top are for the whole fleet.
+- "First to fail" is for the brushed models that qualify. If none does, it says "All fail already", or "No model is brushed". The impact panel, the watchlist and the figures at the top are for the whole fleet.
 - The question, in the impact panel and on a sheet, names or counts only the picked suppliers whose declarations it takes away or grants. A supplier abroad can't be granted one, so if all are abroad, a sheet has no what-if figure.
 - A currency's moves are tried in whole percentages, up to 20 each way. So a car that fails between two of them, and qualifies at both, is missed. In November 2025, with the threshold at 81%, the pound's first failure is given as −14%, though Curlew Electric fails at +4.15%.
 - A model is exposed exactly when it's "Clear", and would fail if one currency alone moved by up to 5 whole percentages from its slider, within ±20%. It's marked in its lane and on its sheet, whatever the brush, the filters and the picked suppliers. That changes no verdict, and the search doesn't look at it.

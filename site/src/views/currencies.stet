@@ -76,12 +76,17 @@ view Trend(currency: Currency) {
   </span>
 }
 
+// `models` are those of the brushed that qualify.
 view FirstToFail(currency: Currency, models: List<Model>) {
   live found =
     first_to_tip(models, currency, outlook.under, outlook.month, outlook.shift_of(currency))
 
   <span class="tipping">
-    if @found.is_empty() {
+    if brushing.brushed.is_empty() {
+      <span class="muted">"No model is brushed"</span>
+    } else if models.is_empty() {
+      "All fail already"
+    } else if @found.is_empty() {
       <span class="muted">"None within ±{max_shift}%"</span>
     } else {
       {@found.map(it => "{in_a_list(it.models)} at {signed(it.shift)}%").join("; ")}
