@@ -1,8 +1,8 @@
 // The figures in the views' tests were worked out apart from this code. reference/ has such a
 // calculation, which is compared with the page in these states and in many others.
 import test_tabs { css, open_blank_tab, open_tab }
-import ./reference/sheet_panels { open_every_branch }
-import ./views/reading { headline_figures, offer_tick, plan_offers }
+import ./driving/reading { headline_figures, offer_tick, plan_offers }
+import ./driving/sheet { open_every_branch, open_sheet }
 
 with test_tabs
 
@@ -97,7 +97,7 @@ const told_elsewhere = ".month, .impact .assembly"
 test "every tooltip is on something that the keyboard can reach" {
   tab = open_tab("/")
   tab.click(each("Vistula Cells", "Kitano Precision"))
-  tab.click(css(".lane .name", text: "Plover"))
+  open_sheet(tab, "Plover")
   expect tab.count(css("[data-tip]")) > 0
   expect tab.count(css("[data-tip]:not(button, [tabindex='0'], {told_elsewhere})")) == 0
 }

@@ -1,6 +1,6 @@
 import test_tabs { BoundingBox, BrowserTab, css, open_tab, wait }
-import ./reference/sheet_panels { open_every_branch }
-import ./views/reading { offer_tick }
+import ./driving/reading { offer_tick }
+import ./driving/sheet { open_every_branch, open_sheet }
 
 with test_tabs
 
@@ -153,7 +153,7 @@ test "on any paper, nothing on a sheet is covered, cut off or out of its column"
   set_time_limit(3m)
   tab = open_with_large_plan()
   tab.click("Include Vistula Cells")
-  tab.click(css(".lane .name", text: each("Avocet Hybrid", "Merlin Electric")))
+  open_sheet(tab, each("Avocet Hybrid", "Merlin Electric"))
   open_every_branch(tab)
   branches = tab.texts(css("[role=treeitem]"))
   for paper in papers {

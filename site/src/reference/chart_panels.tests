@@ -1,7 +1,7 @@
 // What the brush, and the supplier, country and component charts, have to say.
 import test_tabs { BrowserTab, css }
 import ../data/suppliers { supplier_named }
-import ../views/reading { rows, supplier_rows }
+import ../driving/reading { rows, supplier_rows }
 import ../wording { short_euros, signed }
 import ./calculation { Fitted, covered_until, in_euros, region }
 import ./choices { Choices }

@@ -4,10 +4,11 @@ import test_tabs { BrowserTab, css }
 import ../data/fleet { models }
 import ../data/rates { months }
 import ../data/suppliers { Supplier }
+import ../driving/reading { offer_tick }
+import ../driving/sheet { open_sheet }
 import ../rules/agreement { Country }
 import ../rules/money { Currency }
 import ../rules/parts { Model }
-import ../views/reading { offer_tick }
 import ./calculation { World, is_covered, months_after, region, world_in }
 import ./sourcing { after_click, best_choice, built_with, open_numbers }
 
@@ -166,7 +167,7 @@ pub fn Choices.apply(edit self, step: Step, tab: BrowserTab) {
       @picked = []
     }
     :offer(at, number) => {
-      tab.click(css(".lane .name", text: models[at].name))
+      open_sheet(tab, models[at].name)
       @click_offer(models[at], number, tab)
       tab.click("Close")
     }

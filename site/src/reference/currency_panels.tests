@@ -1,9 +1,9 @@
 // What the currency table, and the list of currencies on a model's sheet, have to say.
 import test_tabs { BrowserTab, css }
 import ../data/rates { months }
+import ../driving/reading { rows }
 import ../rules/money { Currency }
 import ../rules/parts { Model }
-import ../views/reading { rows }
 import ../wording { change, in_a_list, signed }
 import ./choices { Choices }
 

@@ -2,8 +2,8 @@
 import test_tabs { BrowserTab, css }
 import ../data/rates { months }
 import ../data/suppliers { supplier_named }
-import ../rules/parts { Item, Model }
-import ../views/reading { css_percent, headline_figures, rows, style }
+import ../driving/reading { css_percent, headline_figures, rows, style }
+import ../rules/parts { Item }
 import ../wording { euros, points, short_euros, short_month }
 import ./calculation { World, covered_until, region }
 import ./chart_panels { short, spending }

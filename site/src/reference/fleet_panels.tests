@@ -1,8 +1,8 @@
 // What the masthead and the lanes have to say.
 import test_tabs { BrowserTab, css }
 import ../data/rates { months }
+import ../driving/reading { exposed_lanes, margins }
 import ../rules/money { Currency }
-import ../views/reading { exposed_lanes, margins }
 import ../wording { month_name, points, short_euros, short_month, signed }
 import ./choices { Choices }
 

@@ -3,6 +3,7 @@
 import random
 import test_tabs { BrowserTab, css, open_tab }
 import ../data/fleet { models }
+import ../driving/sheet { open_sheet }
 import ../rules/agreement { Country }
 import ./choices { Choices, Step, random_narrowing }
 
@@ -18,7 +19,7 @@ fn verdicts(tab: BrowserTab) -> List<Text> {
 }
 
 fn sheet(tab: BrowserTab) -> List<Text> {
-  tab.click(css(".lane .name", text: "Avocet Hybrid"))
+  open_sheet(tab, "Avocet Hybrid")
   shown = tab.texts(css("dialog :is(.top, .facts, .half)"))
   tab.click("Close")
   shown

@@ -1,8 +1,8 @@
 // What the sourcing plan's panel, and the offers on a model's sheet, have to say.
 import test_tabs { BrowserTab, css }
 import ../data/fleet { models }
+import ../driving/reading { offer_tick, order_rows, plan_rows, plan_totals }
 import ../rules/parts { Model }
-import ../views/reading { offer_tick, order_rows, plan_rows, plan_totals }
 import ../wording { euros, in_a_list, points, signed }
 import ./calculation { in_euros, region }
 import ./choices { Choices }

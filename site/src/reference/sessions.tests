@@ -2,7 +2,7 @@
 import random
 import test_tabs { BrowserTab, open_tab }
 import ../data/suppliers { Supplier }
-import ../views/reading { order_rows }
+import ../driving/reading { order_rows }
 import ./chart_panels { expect_brush, expect_spending, expect_suppliers }
 import ./choices { Choices, Step, random_planning, random_step }
 import ./currency_panels { expect_currencies, expect_dots }

@@ -1,8 +1,8 @@
 // What a model's sheet has to say.
 import test_tabs { BrowserTab, css }
 import ../data/rates { months }
+import ../driving/reading { css_percent, rows }
 import ../rules/parts { Item, Model }
-import ../views/reading { css_percent, rows }
 import ../wording { euros, month_name, percent, points }
 import ./calculation { World, in_euros }
 import ./choices { Choices }
@@ -80,12 +80,6 @@ pub fn expect_first_branches(tab: BrowserTab, world: World, model: Model) {
   }
 
   expect tab.texts(css(".tree [aria-expanded=true] strong")) == failing
-}
-
-pub fn open_every_branch(tab: BrowserTab) {
-  while tab.texts(css(".tree [aria-expanded=false] strong")).first() is some(name) {
-    tab.click(css(".tree strong", text: name))
-  }
 }
 
 pub fn expect_whole_tree(tab: BrowserTab, chosen: Choices, model: Model) {

@@ -1,14 +1,13 @@
 // Opens models' sheets, and compares all that's on them with the plain calculation.
 import random
-import test_tabs { BrowserTab, css, open_tab }
+import test_tabs { BrowserTab, open_tab }
 import ../data/fleet { models }
+import ../driving/sheet { open_every_branch, open_sheet }
 import ../rules/parts { Model }
 import ./choices { Choices, Step, random_step }
 import ./declaration_panels { expect_impact }
 import ./plan_panels { expect_offers }
-import ./sheet_panels {
-  expect_facts, expect_first_branches, expect_sheet, expect_whole_tree, open_every_branch,
-}
+import ./sheet_panels { expect_facts, expect_first_branches, expect_sheet, expect_whole_tree }
 import ./sourcing { open_numbers }
 
 with test_tabs
@@ -28,7 +27,7 @@ fn expect_all_of_sheet(tab: BrowserTab, chosen: Choices, model: Model) {
 
 // The month is changed while the sheet is open, so a figure that doesn't follow it is noticed.
 fn inspect(tab: BrowserTab, edit chosen: Choices, model: Model, next_month: Int) {
-  tab.click(css(".lane .name", text: model.name))
+  open_sheet(tab, model.name)
   expect_first_branches(tab, chosen.world(), chosen.car(model))
   open_every_branch(tab)
   expect_all_of_sheet(tab, chosen, model)
@@ -65,7 +64,7 @@ test "whatever mix is picked, the question is about just those whose declaration
     chosen.apply(:tick(mixed[step.trailing_zeros()]), tab)
     expect_impact(tab, chosen)
     model = models[step % models.size]
-    tab.click(css(".lane .name", text: model.name))
+    open_sheet(tab, model.name)
     expect_facts(tab, chosen, model)
     tab.click("Close")
   }
@@ -93,7 +92,7 @@ test "a sheet follows each click on an offer, whoever is picked" {
   inspect(tab, edit chosen, model, 20)
 
   chosen.apply(:switch_plan, tab)
-  tab.click(css(".lane .name", text: model.name))
+  open_sheet(tab, model.name)
   open_every_branch(tab)
   expect_all_of_sheet(tab, chosen, model)
   for number in open_numbers(model) {

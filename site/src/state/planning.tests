@@ -1,5 +1,6 @@
 import test_tabs { BrowserTab, open_tab }
-import ../views/reading { headline_figures, offer_tick, plan_offers, plan_totals }
+import ../driving/reading { headline_figures, offer_tick, plan_offers, plan_totals }
+import ../driving/sheet { click_offers }
 
 with test_tabs
 
@@ -71,10 +72,7 @@ test "two tabs share the plan and lose none of each other's ticks, but each has 
 test "a plan can still be made when the browser won't save it" {
   tab = open_tab("/")
   tab.set_storage_full(true)
-  tab.click("Plover")
-  tab.click(offer_tick(2))
-  tab.click(offer_tick(8))
-  tab.click("Close")
+  click_offers(tab, "Plover", [2, 8])
   expect plan_offers(tab) == ["Plover 2 8"] and tab.is_checked("Apply the plan")
   tab.click("Find the cheapest plan")
   expect plan_offers(tab).size == 10 and headline_figures(tab)[0] == "17 of 17"

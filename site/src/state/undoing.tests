@@ -1,13 +1,8 @@
 import test_tabs { BrowserTab, css, open_tab }
-import ../views/reading { offer_tick, plan_offers }
+import ../driving/reading { plan_offers }
+import ../driving/sheet { click_offers }
 
 with test_tabs
-
-fn click_offers(tab: BrowserTab, model: Str, numbers: [Int]) {
-  tab.click(css(".lane .name", text: model))
-  for number in numbers { tab.click(offer_tick(number)) }
-  tab.click("Close")
-}
 
 // The net saving, the switch, and whether there's anything to undo.
 fn state_of(tab: BrowserTab) -> Text {

@@ -1,5 +1,5 @@
 import test_tabs { BrowserTab, css, open_tab }
-import ./reading { headline_figures, margins, rows, style }
+import ../driving/reading { headline_figures, margins, rows, style }
 
 with test_tabs
 

@@ -1,12 +1,13 @@
 import test_tabs { BrowserTab, css, open_tab }
-import ./reading { exposed_lanes, margins }
+import ../driving/reading { exposed_lanes, margins }
+import ../driving/sheet { open_sheet }
 
 with test_tabs
 
 const meaning = "would fail if one currency alone moved by up to 5% from its slider."
 
 fn badges_of(tab: BrowserTab, model: Str) -> List<Text> {
-  tab.click(css(".lane .name", text: model))
+  open_sheet(tab, model)
   badges = tab.texts(css("dialog .verdict-badge"))
   expect tab.has_text(css("dialog"), meaning) == badges.has("Exposed")
   tab.click("Close")

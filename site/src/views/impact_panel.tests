@@ -1,5 +1,6 @@
 import test_tabs { BrowserTab, css, open_tab }
-import ./reading { offer_tick, headline_figures, rows, style }
+import ../driving/reading { headline_figures, rows, style }
+import ../driving/sheet { click_offers, open_sheet }
 
 with test_tabs
 
@@ -106,7 +107,7 @@ test "a supplier abroad is never said to declare" {
   tab.click("Include Morava Harness")
   expect tab.texts(css(".impact h2")) == ["If Morava Harness declared"]
   expect picked(tab) == ["Kitano Precision", "Morava Harness"] and total(tab) == "€8,086,600"
-  tab.click(css(".lane .name", text: "Heron Van"))
+  open_sheet(tab, "Heron Van")
   expect tab.texts(css(".facts dt"))[3] == "If Morava Harness declared"
   expect tab.texts(css(".facts .toned")) == ["+0.04", "+7.81"]
 }
@@ -128,17 +129,11 @@ test "a supplier abroad that the plan drops altogether gets a sentence, and not 
   tab.click("Lanhai Materials")
   expect tab.count(css(".impact h3")) == 1
   for family in ["Wren", "Dunlin", "Plover", "Avocet", "Curlew", "Merlin"] {
-    take_offer(tab, "{family} Electric", 6)
+    click_offers(tab, "{family} Electric", [6])
   }
 
-  take_offer(tab, "Avocet Hybrid", 6)
-  take_offer(tab, "Dunlin Electric", 5)
+  click_offers(tab, "Avocet Hybrid", [6])
+  click_offers(tab, "Dunlin Electric", [5])
   expect tab.is_visible("The planned cars have none of these parts.")
   expect tab.count(css(".impact h3")) == 0
-}
-
-fn take_offer(tab: BrowserTab, model: Str, number: Int) {
-  tab.click(model)
-  tab.click(offer_tick(number))
-  tab.click("Close")
 }

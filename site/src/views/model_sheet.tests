@@ -1,5 +1,5 @@
 import test_tabs { BrowserTab, css, open_blank_tab, open_tab }
-import ./reading { rows, style }
+import ../driving/reading { rows, style }
 
 with test_tabs
 

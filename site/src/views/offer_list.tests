@@ -1,5 +1,6 @@
 import test_tabs { BrowserTab, css, open_tab }
-import ./reading { headline_figures, offer_tick, plan_offers, plan_rows }
+import ../driving/reading { headline_figures, offer_tick, plan_offers, plan_rows }
+import ../driving/sheet { click_offers }
 
 with test_tabs
 
@@ -54,9 +55,7 @@ test "a second offer for a part replaces the first, and counts only while it's d
 
 test "a cheaper part can sink a car, until the plan is cleared" {
   tab = open_tab("/")
-  tab.click("Heron Van")
-  tab.click(offer_tick(8))
-  tab.click("Close")
+  click_offers(tab, "Heron Van", [8])
   expect plan_rows(tab)
     == ["Heron Van 8. Subframes and arms +0.04 −2.99 −€412,783 −€4,895,800 −€4,483,017"]
   expect headline_figures(tab)[0] == "10 of 17" and headline_figures(tab)[2] == "€20.1m"
@@ -101,9 +100,7 @@ test "the offers read the same with the switch off, and only a tick turns it on"
 
 test "the search replaces what was ticked" {
   tab = open_tab("/")
-  tab.click("Heron Van")
-  tab.click(offer_tick(8))
-  tab.click("Close")
+  click_offers(tab, "Heron Van", [8])
   tab.click("Find the cheapest plan")
   expect plan_offers(tab).size == 10 and not plan_offers(tab).has("Heron Van 8")
 }

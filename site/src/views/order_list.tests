@@ -1,13 +1,8 @@
 import test_tabs { BrowserTab, css, open_tab }
-import ./reading { offer_tick, order_rows }
+import ../driving/reading { order_rows }
+import ../driving/sheet { click_offers }
 
 with test_tabs
-
-fn tick(tab: BrowserTab, model: Str, numbers: [Int]) {
-  tab.click(css(".lane .name", text: model))
-  for number in numbers { tab.click(offer_tick(number)) }
-  tab.click("Close")
-}
 
 fn all_offers_line(sums: Str) -> Text { "All offers Each car's duty is counted once. {sums}" }
 
@@ -18,7 +13,7 @@ const arms = "8. Subframes and arms from Lanhai Materials Outside the region"
 test "there's a list only while the plan has an offer" {
   tab = open_tab("/")
   expect not tab.is_visible(css(".order-list"))
-  tick(tab, "Avocet Electric", [6])
+  click_offers(tab, "Avocet Electric", [6])
   expect tab.is_visible(css(".order-list"))
     and order_rows(tab) == [
       "6. Anode from Kalix Cathode Declaration valid through Apr 2027 Avocet Electric (at stake) €3,134,988 €3,882,200",
@@ -31,9 +26,9 @@ test "there's a list only while the plan has an offer" {
 test "a row has each model that takes the offer, with a sign on those at stake" {
   set_time_limit(2m)
   tab = open_tab("/")
-  tick(tab, "Heron Van", [8])
-  tick(tab, "Curlew", [1])
-  tick(tab, "Plover", [1, 8])
+  click_offers(tab, "Heron Van", [8])
+  click_offers(tab, "Curlew", [1])
+  click_offers(tab, "Plover", [1, 8])
   expect order_rows(tab) == [
     "{gears} Plover (at stake) Curlew (at stake) €3,445,445 €6,100,300",
     "{arms} Plover Heron Van €2,545,453 €0",
@@ -45,10 +40,10 @@ test "a row has each model that takes the offer, with a sign on those at stake" 
 test "a stake depends on the model's other offers, and on the what-ifs" {
   set_time_limit(2m)
   tab = open_tab("/")
-  tick(tab, "Heron Van", [2, 8])
+  click_offers(tab, "Heron Van", [2, 8])
   expect order_rows(tab)[..2]
     == ["{racks} Heron Van (at stake) €2,352,841 €4,958,200", "{arms} Heron Van €1,384,047 €0"]
-  tick(tab, "Heron Van", [8])
+  click_offers(tab, "Heron Van", [8])
   expect order_rows(tab)[0] == "{racks} Heron Van €2,352,841 €0"
   tab.type("Move the Yen", "5")
   expect order_rows(tab)[0] == "{racks} Heron Van (at stake) €2,352,841 €5,038,800"
@@ -57,9 +52,9 @@ test "a stake depends on the model's other offers, and on the what-ifs" {
 test "nothing is at stake when either of two offers is enough" {
   set_time_limit(2m)
   tab = open_tab("/")
-  tick(tab, "Plover", [2])
+  click_offers(tab, "Plover", [2])
   expect order_rows(tab)[0] == "{racks} Plover (at stake) €1,974,676 €4,327,200"
-  tick(tab, "Plover", [1])
+  click_offers(tab, "Plover", [1])
   expect order_rows(tab) == [
     "{gears} Plover €2,349,175 €0",
     "{racks} Plover €1,974,676 €0",
@@ -69,7 +64,7 @@ test "nothing is at stake when either of two offers is enough" {
 
 test "a car that needs two offers is marked under both, and counted once in all" {
   tab = open_tab("/")
-  tick(tab, "Merlin", [2, 4])
+  click_offers(tab, "Merlin", [2, 4])
   expect order_rows(tab).map(row => row.contains("Merlin (at stake)")) == [true, true, false]
   tab.click("Offers for the Merlin")
   expect tab.texts(css(".facts dt"))[2] == "Duty avoided a month"

@@ -1,5 +1,5 @@
 import test_tabs { BrowserTab, css, open_tab }
-import ./reading { headline_figures, plan_offers, plan_rows, plan_totals }
+import ../driving/reading { headline_figures, plan_offers, plan_rows, plan_totals }
 
 with test_tabs
 

@@ -1,6 +1,6 @@
 import test_tabs { BrowserTab, css, open_tab, role, wait }
+import ../driving/reading { style, supplier_rows }
 import ../wording { short_euros }
-import ./reading { style, supplier_rows }
 
 with test_tabs
 

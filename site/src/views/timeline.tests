@@ -1,5 +1,5 @@
 import test_tabs { css, open_tab, wait }
-import ./reading { headline_figures, style }
+import ../driving/reading { headline_figures, style }
 
 with test_tabs
 

@@ -1,5 +1,5 @@
 import test_tabs { BrowserTab, css, open_tab }
-import ./reading { headline_figures, rows }
+import ../driving/reading { headline_figures, rows }
 
 with test_tabs
 
