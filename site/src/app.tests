@@ -1,7 +1,8 @@
 // The figures in the views' tests were worked out apart from this code. reference/ has such a
 // calculation, which is compared with the page in these states and in many others.
-import test_tabs { css, open_blank_tab, open_tab }
+import test_tabs { css, open_tab }
 import ./driving/reading { headline_figures, offer_tick, plan_offers }
+import ./driving/screens { open_screen, open_tall_tab, tall_height }
 import ./driving/sheet { open_every_branch, open_sheet }
 
 with test_tabs
@@ -33,8 +34,7 @@ test "another month has its own rates and declarations" {
 }
 
 test "the page fits a phone, a tablet and a laptop" {
-  tab = open_tab("/")
-  tab.resize(each(390, 900, 1280), 800)
+  tab = open_screen(each(390, 900, 1280))
   tab.click("Vistula Cells")
   expect not tab.overflows_horizontally(css("html"))
   expect not tab.overflows_horizontally(css(".scroller"))
@@ -47,11 +47,7 @@ const text_holders = "td, dt, dd, li, p, h1, h2, h3, button, label, span, [role=
 
 test "no text is cut off, at any width" {
   set_time_limit(3m)
-  tab = open_tab("/")
-
-  // The tree only draws the rows that are near the screen.
-  height = 4000
-  tab.resize(1440, height)
+  tab = open_tall_tab()
   tab.click("All")
   tab.click(css(".ending .all"))
   if each(false, true) {
@@ -64,7 +60,7 @@ test "no text is cut off, at any width" {
 
   var too_narrow = List<Int>()
   for width in 360..=1440 by 30 {
-    tab.resize(width, height)
+    tab.resize(width, tall_height)
     if tab.overflows_horizontally(css(text_holders)) { too_narrow.push(width) }
   }
 
@@ -73,10 +69,9 @@ test "no text is cut off, at any width" {
 
 test "a plan can be made, applied and cleared by touch, on a small phone" {
   set_time_limit(2m)
-  tab = open_blank_tab()
-  tab.add_touch_screen()
-  tab.resize(each(320, 390), 700)
-  tab.visit("/")
+
+  // A small phone is short too, which leaves less room around the what-if's banner.
+  tab = open_screen(each(320, 390), height: 700, is_touch: true)
   tab.tap("Find the cheapest plan")
   tab.tap("Offers for the Plover")
   tab.tap(offer_tick(1))

@@ -1,5 +1,6 @@
 import test_tabs { BoundingBox, BrowserTab, css, open_tab, wait }
 import ./driving/reading { offer_tick }
+import ./driving/screens { open_tall_tab }
 import ./driving/sheet { open_every_branch, open_sheet }
 
 with test_tabs
@@ -107,8 +108,7 @@ fn expect_readable(tab: BrowserTab, part: Str) {
 
 // These have the most rows and the longest figures.
 fn open_with_large_plan() -> BrowserTab {
-  tab = open_tab("/")
-  tab.resize(1440, 4000)
+  tab = open_tall_tab()
   tab.type("Threshold", "85")
   tab.type("Cushion", "5")
   tab.click("Find the cheapest plan")

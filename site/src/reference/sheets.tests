@@ -2,6 +2,7 @@
 import random
 import test_tabs { BrowserTab, open_tab }
 import ../data/fleet { models }
+import ../driving/screens { open_tall_tab }
 import ../driving/sheet { open_every_branch, open_sheet }
 import ../rules/parts { Model }
 import ./choices { Choices, Step, random_step }
@@ -11,13 +12,6 @@ import ./sheet_panels { expect_facts, expect_first_branches, expect_sheet, expec
 import ./sourcing { open_numbers }
 
 with test_tabs
-
-// The tree only draws the rows that are near the screen.
-fn open_tall_tab() -> BrowserTab {
-  tab = open_tab("/")
-  tab.resize(1440, 2800)
-  tab
-}
 
 fn expect_all_of_sheet(tab: BrowserTab, chosen: Choices, model: Model) {
   expect_sheet(tab, chosen, chosen.car(model))

@@ -1,4 +1,5 @@
-import test_tabs { BrowserTab, css, open_blank_tab, open_tab }
+import test_tabs { BrowserTab, css, open_tab }
+import ../driving/screens { open_screen, open_tall_tab, tall_height }
 
 with test_tabs
 
@@ -85,10 +86,7 @@ fn set_band(tab: BrowserTab, low: Int, high: Int) {
 test "the thumbs are under the edges of any band, on any screen" {
   set_time_limit(2m)
   (width, is_touch) = each((360, true), (900, false), (1440, false))
-  tab = open_blank_tab()
-  if is_touch { tab.add_touch_screen() }
-  tab.resize(width, 1200)
-  tab.visit("/")
+  tab = open_screen(width, height: tall_height, is_touch: is_touch)
   for (low, high) in [(-20, 0), (-20, -19), (-11, 17), (4, 5), (8, 20)] {
     set_band(tab, low, high)
     expect_thumbs_under_edges(tab)
@@ -113,8 +111,7 @@ fn thumbs(tab: BrowserTab) -> Text { "{tab.value("Least margin")} {tab.value("Gr
 
 test "either thumb can be dragged from under its edge, however near the other one is" {
   set_time_limit(2m)
-  tab = open_tab("/")
-  tab.resize(1440, 1200)
+  tab = open_tall_tab()
   for (low, high) in [(-3, 3), (4, 5), (4, 4)] {
     set_band(tab, low, high)
     drag_thumb(tab, low, -10, -2.0)
@@ -125,13 +122,7 @@ test "either thumb can be dragged from under its edge, however near the other on
   }
 }
 
-fn open_phone() -> BrowserTab {
-  tab = open_blank_tab()
-  tab.add_touch_screen()
-  tab.resize(390, 800)
-  tab.visit("/")
-  tab
-}
+fn open_phone() -> BrowserTab { open_screen(390, is_touch: true) }
 
 // The finger is on Plover's lane.
 fn slide_finger(tab: BrowserTab, from: F64, to: F64) {

@@ -1,5 +1,6 @@
 import test_tabs { BrowserTab, css, open_tab }
 import ../driving/reading { headline_figures, margins, rows, style }
+import ../driving/screens { open_screen, usual_height }
 
 with test_tabs
 
@@ -96,8 +97,7 @@ test "a model's sheet shows the currencies that tipped it, and what would tip it
 }
 
 test "the move that would sink a model isn't cut off on a tablet" {
-  tab = open_tab("/")
-  tab.resize(810, 1080)
+  tab = open_screen(810)
   expect tab.texts(css(".rates .tipping"))[1] == "Heron Van at +13%"
   expect not tab.overflows_horizontally(css(".rates td"))
 }
@@ -126,7 +126,7 @@ test "the panel says which models can be first to fail, and how finely moves are
   tab = open_tab("/")
   expect tab.texts(css(".rates th"))[3] == "First to fail (brushed models)"
   expect tab.has_text(css(".currencies header"), "Moves are tried in whole percentages.")
-  tab.resize(770, 1080)
+  tab.resize(770, usual_height)
   expect not tab.overflows_horizontally(css(".rates th"))
 }
 
@@ -136,7 +136,7 @@ test "a currency's card is short, and has each label on one line" {
   note = "Rates are since Jan 2025, and “First to fail” is for the brushed models."
   expect not tab.is_visible(note)
   for width in [320, 390, 768] {
-    tab.resize(width, 800)
+    tab.resize(width, usual_height)
     expect tab.is_visible(note) and not tab.overflows_horizontally(css(".rates, .rates td"))
     expect tab.bounding_box(css(".rates tbody tr:first-child")).height < 125.0
     labeled = tab.bounding_boxes(css(".rates tbody tr:first-child td:nth-child(n + 3)"))

@@ -1,5 +1,6 @@
 import test_tabs { BrowserTab, css, open_tab }
 import ../driving/reading { exposed_lanes, margins }
+import ../driving/screens { open_screen }
 import ../driving/sheet { open_sheet }
 
 with test_tabs
@@ -55,8 +56,7 @@ test "the plan's panel names the cars that are exposed as planned, whatever the 
 }
 
 test "the mark fits between the track and the widest margin, on a phone too" {
-  tab = open_tab("/")
-  tab.resize(each(320, 1440), 800)
+  tab = open_screen(each(320, 1440))
   tab.type("Threshold", "72")
   lane = ".lane:has([aria-label='Exposed'])"
   expect tab.texts(css("{lane} .margin")).last() == "+12.55"

@@ -1,5 +1,6 @@
-import test_tabs { BrowserTab, css, open_blank_tab, open_tab }
+import test_tabs { BrowserTab, css, open_tab }
 import ../driving/reading { rows, style }
+import ../driving/screens { open_screen, open_tall_tab, tall_height, usual_height }
 
 with test_tabs
 
@@ -32,8 +33,7 @@ test "the parts that count as foreign are listed by weight, and the rest are add
 }
 
 test "the tree gives each assembly's share and each part's origin" {
-  tab = open_tab("/")
-  tab.resize(1440, 1200)
+  tab = open_tall_tab()
   tab.click("Avocet Hybrid")
   assemblies =
     rows(tab, [".tree strong", ".tree .verdict", ".tree .share", ".tree .assembly .cost"])
@@ -49,8 +49,7 @@ test "the tree gives each assembly's share and each part's origin" {
 }
 
 test "a sheet that's opened from a supplier's impact marks what would fail" {
-  tab = open_tab("/")
-  tab.resize(1440, 1200)
+  tab = open_tall_tab()
   tab.click("Vistula Cells")
   tab.click("Open Avocet Hybrid")
   expect facts(tab)[0] == "+0.66" and facts(tab)[6] == "−7.11"
@@ -58,8 +57,7 @@ test "a sheet that's opened from a supplier's impact marks what would fail" {
 }
 
 test "an assembly's meter shows its present share, though a picked supplier would sink it" {
-  tab = open_tab("/")
-  tab.resize(1440, 2800)
+  tab = open_tall_tab()
   tab.click("Vistula Cells")
   tab.click("Open Plover Electric")
   battery = ".tree .assembly:has(.turn)"
@@ -93,8 +91,7 @@ test "a click on the first or the last lane opens its model, though neither is b
 }
 
 test "a part's supplier and an assembly's warning aren't cut off on a phone" {
-  tab = open_tab("/")
-  tab.resize(390, 2800)
+  tab = open_screen(390, height: tall_height)
   tab.click("Vistula Cells")
   tab.click("Open Avocet Hybrid")
   expect tab.texts(css(".turn")) == ["Would fail at 39.07%"]
@@ -102,8 +99,7 @@ test "a part's supplier and an assembly's warning aren't cut off on a phone" {
 }
 
 test "the tree's rows grow to hold their words, and the keys still reach the last of them" {
-  tab = open_tab("/")
-  tab.resize(360, 800)
+  tab = open_screen(360)
   tab.click("Avocet Hybrid")
   tab.press_in(css("[role=tree]"), "end")
   (tree, lines) = (tab.bounding_box(css(".tree")), tab.bounding_boxes(css(".tree .branch")))
@@ -127,8 +123,7 @@ fn is_close_at_top_right(tab: BrowserTab) -> Bool {
 }
 
 test "the close button is at the top right on a phone" {
-  tab = open_tab("/")
-  tab.resize(390, 800)
+  tab = open_screen(390)
   tab.click("Avocet Hybrid")
   expect is_close_at_top_right(tab)
 }
@@ -136,15 +131,13 @@ test "the close button is at the top right on a phone" {
 // A touch screen has a larger button, and a what-if makes the heading longer.
 test "the close button is at the top right and clear of the heading, at any width" {
   set_time_limit(2m)
-  tab = open_blank_tab()
-  if each(false, true) { tab.add_touch_screen() }
-  tab.visit("/")
+  tab = open_screen(1280, is_touch: each(false, true))
   for currency in ["Yen", "Won", "Pound", "Dollar"] { tab.type("Move the {currency}", "-10") }
   tab.click("Curlew Electric")
 
   var misplaced = List<Int>()
   for width in 320..=1440 by 70 {
-    tab.resize(width, 800)
+    tab.resize(width, usual_height)
     if not is_close_at_top_right(tab) { misplaced.push(width) }
   }
 

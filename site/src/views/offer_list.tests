@@ -1,5 +1,6 @@
 import test_tabs { BrowserTab, css, open_tab }
 import ../driving/reading { headline_figures, offer_tick, plan_offers, plan_rows }
+import ../driving/screens { open_tall_tab }
 import ../driving/sheet { click_offers }
 
 with test_tabs
@@ -13,8 +14,7 @@ fn branch(tab: BrowserTab, name: Str) -> Text {
 }
 
 test "a sheet lists its offers, and a tick puts the new part in its tree" {
-  tab = open_tab("/")
-  tab.resize(1440, 1600)
+  tab = open_tall_tab()
   tab.click("Avocet Electric")
   expect tab.texts(css(".offers label")) == [
     "2. Steering rack from Penrose Chassis",

@@ -1,5 +1,6 @@
 import test_tabs { BrowserTab, css, open_tab }
 import ../driving/reading { order_rows }
+import ../driving/screens { usual_height }
 import ../driving/sheet { click_offers }
 
 with test_tabs
@@ -123,7 +124,7 @@ test "the list fits a phone or a tablet, and sits above the models' rows" {
   tab = open_with_september_plan()
   widths: List<Size> = [320, 390, 680, 780]
   for width in widths {
-    tab.resize(width, 800)
+    tab.resize(width, usual_height)
     expect not tab.overflows_horizontally(css("html, .plan, .orders, .orders td, .takers li"))
     expect tab.bounding_box(css(".orders")).y < tab.bounding_box(css(".planned")).y
   }

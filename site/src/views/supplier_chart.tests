@@ -1,5 +1,6 @@
 import test_tabs { BrowserTab, css, open_tab, role, wait }
 import ../driving/reading { style, supplier_rows }
+import ../driving/screens { usual_height }
 import ../wording { short_euros }
 
 with test_tabs
@@ -78,7 +79,7 @@ test "both stakes and their headings are in view, on a phone or any wider screen
 
   // The wider ones are where the panel is at its narrowest in each layout.
   for width in [320, 360, 390, 449, 833, 1217] {
-    tab.resize(width, 900)
+    tab.resize(width, usual_height)
     expect stakes(tab, "Sázava Gears") == ["€19.4m", "€30.6m"]
     expect tab.is_visible("Brushed stake") and tab.is_visible("Fleet stake")
     expect not tab.overflows_horizontally(css(".scroller, .scroller :is(td, th span), .together"))

@@ -1,16 +1,10 @@
 import random { Rng }
-import test_tabs { BrowserTab, css, open_tab, role, wait }
+import test_tabs { BrowserTab, css, role, wait }
+import ../driving/screens { open_tall_tab }
 
 with test_tabs
 
 const japan = css(".by-country .bar-row", showing: "Japan")
-
-// A scroll hides a tooltip, so this has room for the whole page.
-fn open_tall_tab() -> BrowserTab {
-  tab = open_tab("/")
-  tab.resize(1440, 1800)
-  tab
-}
 
 fn tips(tab: BrowserTab) -> List<Text> { tab.texts(role(:tooltip)) }
 
