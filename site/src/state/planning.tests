@@ -1,15 +1,9 @@
-import test_tabs { BrowserTab, open_tab }
+import test_tabs { open_tab }
 import ../driving/reading { headline_figures, offer_tick, plan_offers, plan_totals }
+import ../driving/saved_plan { offer_text, open_with_saved, plan_text, saved_text }
 import ../driving/sheet { click_offers }
 
 with test_tabs
-
-fn open_with_saved(text: Str) -> BrowserTab {
-  tab = open_tab("/")
-  tab.store(:local, "sourcing-plan", text)
-  tab.reload()
-  tab
-}
 
 test "a reload keeps the plan, and opens with the switch off" {
   set_time_limit(2m)
@@ -33,7 +27,8 @@ test "a reload keeps the plan, and opens with the switch off" {
 
 test "a saved plan that can't be read is dropped, and a new one can be made" {
   set_time_limit(2m)
-  tab = open_with_saved(each("", "[]", `{"picks":7}`, `{"picks":[{"model":"Plover","offer":1}`))
+  cut_short = plan_text([offer_text("Plover", 1)]).replace("]}", "")
+  tab = open_with_saved(each("", "[]", `{"picks":7}`, cut_short))
   expect plan_offers(tab) == [] and headline_figures(tab)[0] == "11 of 17"
   tab.click("Wren")
   tab.click(offer_tick(8))
@@ -43,17 +38,17 @@ test "a saved plan that can't be read is dropped, and a new one can be made" {
 
 test "a saved pick that can't be read, or isn't an open offer, is dropped alone" {
   set_time_limit(2m)
-  picks: List<Text> = [
-    `{"model":"Plover","offer":1}`, `{"model":"Plover","offer":1}`, `{"model":"Plover","offer":6}`,
-    `{"model":"Plover","offer":9}`, `{"model":"Wren","offer":1}`, `{"model":"Dodo","offer":8}`,
+  offers: List<Text> = [
+    offer_text("Plover", 1), offer_text("Plover", 1), offer_text("Plover", 6),
+    offer_text("Plover", 9), offer_text("Wren", 1), offer_text("Dodo", 8),
     `{"model":"Wren","offer":"eight"}`, `{"model":"Wren","offer":1e99}`, `{"offer":8}`, `null`,
-    `{"model":"Merlin","offer":2}`, `{"model":"Merlin","offer":3}`,
+    offer_text("Merlin", 2), offer_text("Merlin", 3),
   ]
-  tab = open_with_saved(`{"picks":[` + picks.join(",") + "]}")
+  tab = open_with_saved(plan_text(offers))
   expect plan_offers(tab) == ["Plover 1", "Merlin 3"]
   tab.click("Merlin")
   tab.click(offer_tick(3))
-  expect tab.stored(:local, "sourcing-plan") == `{"picks":[{"model":"Plover","offer":1}]}`
+  expect saved_text(tab) == plan_text([offer_text("Plover", 1)])
 }
 
 test "two tabs share the plan and lose none of each other's ticks, but each has its own switch" {

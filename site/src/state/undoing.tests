@@ -1,5 +1,6 @@
 import test_tabs { BrowserTab, css, open_tab }
 import ../driving/reading { plan_offers }
+import ../driving/saved_plan { offer_text, plan_text, save_from_another_tab }
 import ../driving/sheet { click_offers }
 
 with test_tabs
@@ -54,9 +55,8 @@ test "a search that finds the same offers, in another order, doesn't count in an
   expect plan_offers(first).has("Plover 8") and plan_offers(second).has("Plover 8")
 }
 
-// A tab that's frozen, or in the browser's back and forward cache, isn't told of a change.
 fn change_unheard(tab: BrowserTab) {
-  tab.store(:local, "sourcing-plan", `{"picks":[{"model":"Wren","offer":8}]}`, is_heard: false)
+  save_from_another_tab(tab, plan_text([offer_text("Wren", 8)]), is_heard: false)
 }
 
 test "Undo leaves alone another tab's change that it hasn't heard of" {

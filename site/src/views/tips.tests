@@ -1,5 +1,6 @@
 import random { Rng }
 import test_tabs { BrowserTab, css, role, wait }
+import ../driving/saved_plan { offer_text, plan_text, save_from_another_tab }
 import ../driving/screens { open_tall_tab }
 
 with test_tabs
@@ -65,10 +66,7 @@ fn disturb(tab: BrowserTab, edit rng: Rng) {
     1 => tab.type("Move the Yen", "{rng.between(-20, 20)}")
     2 => tab.type("Threshold", "{rng.between(70, 80)}")
     3 => tab.type("Least margin", "{rng.between(-20, -10)}")
-    else => {
-      pick = `{"model":"Plover","offer":` + "{rng.between(1, 4)}}"
-      tab.store(:local, "sourcing-plan", `{"picks":[` + pick + "]}")
-    }
+    else => save_from_another_tab(tab, plan_text([offer_text("Plover", rng.between(1, 4))]))
   }
 }
 
