@@ -1,4 +1,5 @@
 @import "stet/look";
+@import "./tables.css";
 
 @palette { color: #0f7b6c; gray: warm }
 
@@ -106,16 +107,6 @@ main { max-width: 110rem; margin-inline: auto; padding: 0.4rem var(--page-gutter
 
 button.name { min-height: 0; font-size: inherit; text-align: left; white-space: nowrap; }
 button.name:hover { text-decoration: underline; }
-
-/* A card with several figures has them side by side, each under its label. A table only becomes
-   cards on a screen, so a rule for cards must never reach paper, however narrow that is. */
-@media screen and (max-width: 48rem) {
-  .tiled tbody tr { display: grid; grid-template-columns: repeat(3, 1fr); gap: 0.3rem; }
-  .tiled tbody td { display: block; grid-column: auto; width: auto; min-height: 0; margin: 0; padding: 0; }
-  .tiled tbody td::before { display: block; float: none; width: auto; margin: 0; padding: 0; font-size: 0.72rem; white-space: nowrap; }
-  .tiled tbody td:nth-child(-n + 2) { grid-column: 1 / -1; }
-  .tiled tbody td:nth-child(-n + 2)::before { content: none; }
-}
 
 /* A row's tooltip lies over the next row, which still has to take clicks. */
 .tip { pointer-events: none; }

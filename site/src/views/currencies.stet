@@ -33,13 +33,13 @@ pub view Currencies() {
         <p>
           "The points that each one's move against the euro has won or lost the average brushed model. Moves are tried in whole percentages."
         </p>
-        <p class="cards-note">
+        <p class="cards-only">
           "Rates are since {short_month(months[0].date)}, and “First to fail” is for the brushed models."
         </p>
       </div>
       <ThresholdSlider/>
     </header>
-    <data_table.Table table={@table} label="Currencies" class="rates">
+    <data_table.Table table={@table} label="Currencies" class="rates tiled">
       view cell(row, field) {
         match field {
           "currency" => <span><strong>{row.currency.code}</strong> " {row.currency.label}"</span>

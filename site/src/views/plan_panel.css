@@ -22,18 +22,6 @@ header { display: flex; flex-wrap: wrap; align-items: center; justify-content: s
 
 /* These are for both lists, by offer and by model. */
 .plan :global(h3) { display: flex; flex-wrap: wrap; align-items: baseline; justify-content: space-between; gap: 0 1rem; margin: 0.4rem 0 0.2rem; font-size: 0.95rem; }
-.plan :global(.tiled) { margin-inline: -0.5rem; border: 0; font-size: 0.85rem; }
-.plan :global(tr) { --row-background: var(--card); height: auto; }
-.plan :global(th) { background: var(--card); line-height: 1.15; white-space: normal; }
-
-@media print, (width > 48rem) {
-  .plan :global(td), .plan :global(th) { height: 2rem; padding: 0.2rem 0.5rem; }
-}
-
-/* A card has the margins on one line, and the sums on the next. */
-@media screen and (max-width: 48rem) {
-  .planned :global(tbody td:nth-child(5)) { grid-column: 1; }
-}
 
 .name { font-weight: 600; }
 .taken { display: flex; flex-wrap: wrap; gap: 0.2rem; }
