@@ -105,6 +105,20 @@ main { max-width: 110rem; margin-inline: auto; padding: 0.4rem var(--page-gutter
 .panel h2 { margin: 0; font-size: 1.05rem; }
 .panel > header p { margin: 0.1rem 0 0; color: var(--muted-foreground); font-size: 0.85rem; }
 
+/* A section's heading, in a sheet or a panel. A <small> in it is a note at its side. */
+.subheading {
+  display: flex;
+  flex-wrap: wrap;
+  align-items: baseline;
+  justify-content: space-between;
+  gap: 0 1rem;
+  margin: 0 0 0.4rem;
+  font-size: 0.95rem;
+}
+
+.subheading small { color: var(--muted-foreground); font-size: 0.75rem; font-weight: 400; }
+.panel .subheading { margin: 0.4rem 0 0.2rem; }
+
 button.name { min-height: 0; font-size: inherit; text-align: left; white-space: nowrap; }
 button.name:hover { text-decoration: underline; }
 

@@ -39,7 +39,7 @@ pub view ModelCurrencies(model: Model) {
   live verb = if qualifies(model, outlook.under) { "Fails" } else { "Qualifies" }
 
   <section class="model-currencies">
-    <h3>
+    <h3 class="subheading">
       "Currencies that moved it"
       <small>"Points since {short_month(months[0].date)}, one currency at a time"</small>
     </h3>

@@ -27,21 +27,9 @@
 .half { display: flex; flex-direction: column; gap: 1.2rem; }
 section.half { gap: 0; }
 
-.model :global(h3) {
-  display: flex;
-  flex-wrap: wrap;
-  align-items: baseline;
-  justify-content: space-between;
-  gap: 0 1rem;
-  margin: 0 0 0.4rem;
-  font-size: 0.95rem;
-}
-
-.model :global(h3 small), .what small { color: var(--muted-foreground); font-size: 0.75rem; font-weight: 400; }
-
 ul { margin: 0; padding: 0; list-style: none; font-size: 0.85rem; }
 li { display: grid; grid-template-columns: 1fr 18% 3.4rem; align-items: center; gap: 0.5rem; min-height: 1.5rem; margin: 0; }
-.what small { margin-left: 0.5rem; }
+.what small { margin-left: 0.5rem; color: var(--muted-foreground); font-size: 0.75rem; font-weight: 400; }
 .swatch { display: block; height: 10px; border-radius: 0 3px 3px 0; }
 .weight { text-align: right; }
 

@@ -50,7 +50,7 @@ pub view ModelSheet(model: Model) {
         <ModelCurrencies model={model}/>
       </div>
       <section class="half">
-        <h3>
+        <h3 class="subheading">
           "Parts tree"
           <small>
             "An assembly that's {assembly_threshold}% regional counts as wholly regional."
@@ -108,7 +108,9 @@ view ForeignParts(model: Model) {
   live listed = min(parts_listed, @foreign.size)
 
   <section class="foreign-parts">
-    <h3>"Parts that cost it points" <small>"Share of the car's value"</small></h3>
+    <h3 class="subheading">
+      "Parts that cost it points" <small>"Share of the car's value"</small>
+    </h3>
     if @foreign.is_empty() { <p class="muted">"None. Every part counts as regional."</p> }
     <ul>
       for at, line in @foreign[..@listed] key at {

@@ -43,7 +43,7 @@ pub view OfferList(name: Str) {
   live table = data_table.table(@rows, row => "{row.place}", columns)
 
   <section class="offer-list">
-    <h3>
+    <h3 class="subheading">
       "Offers"
       <small>
         "A tick adds one to the sourcing plan. The figures are what a click would bring."

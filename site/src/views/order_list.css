@@ -1,4 +1,3 @@
-h3 small { color: var(--muted-foreground); font-size: 0.75rem; font-weight: 400; }
 .order-list :global(svg) { display: inline; width: 1em; height: 1em; color: var(--destructive); vertical-align: -0.125em; }
 
 .some { font-weight: 600; }

@@ -44,7 +44,7 @@ pub view OrderList() {
   live table = data_table.table(@rows, row => "{row.place}", columns)
 
   <section class="order-list">
-    <h3>
+    <h3 class="subheading">
       "By offer"
       <small>
         <Mark/>

@@ -20,9 +20,6 @@ header { display: flex; flex-wrap: wrap; align-items: center; justify-content: s
 
 .exposure small { display: block; color: var(--muted-foreground); font-size: 0.75rem; }
 
-/* These are for both lists, by offer and by model. */
-.plan :global(h3) { display: flex; flex-wrap: wrap; align-items: baseline; justify-content: space-between; gap: 0 1rem; margin: 0.4rem 0 0.2rem; font-size: 0.95rem; }
-
 .name { font-weight: 600; }
 .taken { display: flex; flex-wrap: wrap; gap: 0.2rem; }
 .taken span { padding: 0 0.4rem; border-radius: 4px; background: var(--brush-soft); }

@@ -81,7 +81,7 @@ pub view PlanPanel() {
     } else {
       <ExposedAsPlanned/>
       <OrderList/>
-      <section><h3>"By model"</h3><Rows rows={@rows}/></section>
+      <section><h3 class="subheading">"By model"</h3><Rows rows={@rows}/></section>
     }
   </section>
 }

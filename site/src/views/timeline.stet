@@ -42,7 +42,7 @@ pub view MarginTimeline(model: Model) {
   live values = @readings.map(reading => reading.value)
 
   <section class="margin-timeline">
-    <h3>
+    <h3 class="subheading">
       "Margin by month"
       <small>"Between {points(@values.min() else 0)} and {points(@values.max() else 0)}"</small>
     </h3>
