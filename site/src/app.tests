@@ -1,5 +1,5 @@
 // The figures in the views' tests were worked out apart from this code. reference/ has such a
-// calculation, which is compared with the page in these states and in many others.
+// calculation, and comparisons/ checks the page against it in these states and in many others.
 import test_tabs { css, open_tab }
 import ./driving/reading { headline_figures, offer_tick, plan_offers }
 import ./driving/screens { open_screen, open_tall_tab, tall_height }

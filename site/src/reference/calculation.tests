@@ -162,4 +162,22 @@ pub fn World.origin(self, part: Part, is_rolled_up: Bool) -> Text {
   if region.has(part.made_in) { "Undeclared" } else { "Imported" }
 }
 
+// A month's spending on the parts that have one label.
+pub data Spend { label: Text, foreign: Int, total: Int }
+
+// The most foreign comes first.
+pub fn spending(parts: [Fitted], label_of: fn(Fitted) -> Text) -> List<Spend> {
+  var found = List<Spend>()
+  for label in Set.of(parts.map(it => label_of(it))) {
+    own = parts.filter(it => label_of(it) == label)
+    found.push(Spend {
+      label,
+      foreign: own.filter(it => it.is_foreign()).sum(it => it.cost * it.cars),
+      total: own.sum(it => it.cost * it.cars),
+    })
+  }
+
+  found.sorted_by(spend => (-spend.foreign, -spend.total))
+}
+
 pub fn in_euros(value: Int) -> Int { (value + units_in_a_euro / 2) / units_in_a_euro }

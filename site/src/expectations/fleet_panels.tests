@@ -2,9 +2,9 @@
 import test_tabs { BrowserTab, css }
 import ../data/rates { months }
 import ../driving/reading { exposed_lanes, margins }
+import ../reference/choices { Choices }
 import ../rules/money { Currency }
 import ../wording { month_name, points, short_euros, short_month, signed }
-import ./choices { Choices }
 
 pub fn expect_masthead(tab: BrowserTab, chosen: Choices) {
   (world, models) = (chosen.world(), chosen.cars())

@@ -3,11 +3,11 @@ import test_tabs { BrowserTab, css }
 import ../data/rates { months }
 import ../data/suppliers { supplier_named }
 import ../driving/reading { css_percent, headline_figures, rows, style }
+import ../reference/calculation { World, covered_until, region, spending }
+import ../reference/choices { Choices }
 import ../rules/parts { Item }
 import ../wording { euros, points, short_euros, short_month }
-import ./calculation { World, covered_until, region }
-import ./chart_panels { short, spending }
-import ./choices { Choices }
+import ./chart_panels { short }
 import ./fleet_panels { tone }
 
 pub fn expect_impact(tab: BrowserTab, chosen: Choices) {

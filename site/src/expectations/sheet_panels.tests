@@ -2,10 +2,10 @@
 import test_tabs { BrowserTab, css }
 import ../data/rates { months }
 import ../driving/reading { css_percent, rows }
+import ../reference/calculation { World, in_euros }
+import ../reference/choices { Choices }
 import ../rules/parts { Item, Model }
 import ../wording { euros, month_name, percent, points }
-import ./calculation { World, in_euros }
-import ./choices { Choices }
 import ./currency_panels { expect_model_currencies }
 import ./declaration_panels { question }
 import ./fleet_panels { expect_columns, suppositions, tone }

@@ -4,12 +4,12 @@ import test_tabs { BrowserTab, open_tab }
 import ../data/fleet { models }
 import ../driving/screens { open_tall_tab }
 import ../driving/sheet { open_every_branch, open_sheet }
+import ../expectations/declaration_panels { expect_impact }
+import ../expectations/plan_panels { expect_offers }
+import ../expectations/sheet_panels { expect_facts, expect_first_branches, expect_sheet, expect_whole_tree }
+import ../reference/choices { Choices, Step, random_step }
+import ../reference/sourcing { open_numbers }
 import ../rules/parts { Model }
-import ./choices { Choices, Step, random_step }
-import ./declaration_panels { expect_impact }
-import ./plan_panels { expect_offers }
-import ./sheet_panels { expect_facts, expect_first_branches, expect_sheet, expect_whole_tree }
-import ./sourcing { open_numbers }
 
 with test_tabs
 

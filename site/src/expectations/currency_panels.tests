@@ -2,10 +2,10 @@
 import test_tabs { BrowserTab, css }
 import ../data/rates { months }
 import ../driving/reading { rows }
+import ../reference/choices { Choices }
 import ../rules/money { Currency }
 import ../rules/parts { Model }
 import ../wording { change, in_a_list, signed }
-import ./choices { Choices }
 
 const moving = Currency.all.filter(currency => currency != :euro)
 

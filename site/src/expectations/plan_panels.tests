@@ -2,14 +2,12 @@
 import test_tabs { BrowserTab, css }
 import ../data/fleet { models }
 import ../driving/reading { offer_tick, order_rows, plan_rows, plan_totals }
+import ../reference/calculation { in_euros, region }
+import ../reference/choices { Choices }
+import ../reference/sourcing { after_click, built_with, needs, net_saving, open_numbers, ordered, parts_bill, terms }
 import ../rules/parts { Model }
 import ../wording { euros, in_a_list, points, signed }
-import ./calculation { in_euros, region }
-import ./choices { Choices }
 import ./declaration_panels { status }
-import ./sourcing {
-  after_click, built_with, needs, net_saving, open_numbers, ordered, parts_bill, terms,
-}
 
 pub fn expect_plan(tab: BrowserTab, chosen: Choices) {
   world = chosen.world()

@@ -4,8 +4,8 @@ import random
 import test_tabs { BrowserTab, css, open_tab }
 import ../data/fleet { models }
 import ../driving/sheet { open_sheet }
+import ../reference/choices { Choices, Step, random_narrowing }
 import ../rules/agreement { Country }
-import ./choices { Choices, Step, random_narrowing }
 
 with test_tabs
 

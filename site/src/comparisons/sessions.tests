@@ -3,12 +3,12 @@ import random
 import test_tabs { BrowserTab, open_tab }
 import ../data/suppliers { Supplier }
 import ../driving/reading { order_rows }
-import ./chart_panels { expect_brush, expect_spending, expect_suppliers }
-import ./choices { Choices, Step, random_planning, random_step }
-import ./currency_panels { expect_currencies, expect_dots }
-import ./declaration_panels { expect_impact, expect_moves, expect_watchlist }
-import ./fleet_panels { expect_duty_timeline, expect_lanes, expect_masthead }
-import ./plan_panels { expect_plan }
+import ../expectations/chart_panels { expect_brush, expect_spending, expect_suppliers }
+import ../expectations/currency_panels { expect_currencies, expect_dots }
+import ../expectations/declaration_panels { expect_impact, expect_moves, expect_watchlist }
+import ../expectations/fleet_panels { expect_duty_timeline, expect_lanes, expect_masthead }
+import ../expectations/plan_panels { expect_plan }
+import ../reference/choices { Choices, Step, random_planning, random_step }
 
 with test_tabs
 

@@ -2,8 +2,8 @@
 import random { Rng }
 import test_tabs { BrowserTab, css, open_tab }
 import ../data/fleet { models }
-import ./choices { Choices, random_planning }
-import ./plan_panels { expect_plan }
+import ../expectations/plan_panels { expect_plan }
+import ../reference/choices { Choices, random_planning }
 
 with test_tabs
 

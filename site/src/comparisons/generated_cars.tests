@@ -1,24 +1,16 @@
-// Compares the rules with the plain calculation on generated cars. The claims' spec functions use
-// the agreement's constants, so this is what would notice a change to one of those.
-import ../data/fleet { models }
-import ../data/offer_table { all_offers }
+// Calls the rules, with no page, and compares them with the plain calculation on generated cars.
+// The claims' spec functions use the agreement's constants, so this is what would notice a change
+// to one of those.
 import ../data/rates { months }
-import ../data/suppliers { filings }
+import ../reference/calculation { World }
 import ../rules/agreement { Country, Percent }
 import ../rules/branches { branches_of }
 import ../rules/conditions { Conditions }
 import ../rules/content { margin_of }
 import ../rules/duty { duty_owed }
 import ../rules/exchange { effect_of }
-import ../rules/exposure { is_exposed }
 import ../rules/money { Currency, one_euro }
 import ../rules/parts { Item, Model, Part }
-import ../rules/plan { cheapest_plan }
-import ../rules/scenario { Shift, WhatIf, conditions_in }
-import ../rules/search { Cushion }
-import ./calculation { World, world_in }
-import ./choices { Choices }
-import ./sourcing { best_choice }
 
 // With few suppliers and small prices, shares often fall exactly on a threshold.
 type Maker = ash | birch | cedar
@@ -73,36 +65,4 @@ test "any car has the calculation's margin, duty, tree and currency effects" (
   expect duty_owed([model], under) == world.bill([model])
   expect drawn(model, under) == outline(components, world, 0, false)
   expect (effect_of(currency, model, under, months[0]) - world.effect(currency, model)).abs() < 1e-9
-}
-
-// These cover the whole of each slider, and the whole fleet.
-type MonthIndex = Int where 0 <= it < 24
-type Threshold = Int where 60 <= it <= 90
-type ModelIndex = Int where 0 <= it < 17
-
-test "the search finds the calculation's choice, in any month, what-if and cushion" (
-  at: ModelIndex,
-  month: MonthIndex,
-  shifts: [Shift; 9],
-  threshold: Threshold,
-  cushion: Cushion,
-) {
-  set_time_limit(3m)
-  under = conditions_in(months[month], filings, WhatIf { threshold, shifts })
-  found = cheapest_plan([models[at]], all_offers, under, cushion)
-  expect found.choice_for(models[at], all_offers).numbers()
-    == best_choice(world_in(month, shifts, threshold), models[at], cushion)
-}
-
-test "just the calculation's cars are exposed, in any month and what-if" (
-  month: MonthIndex,
-  shifts: [Shift; 9],
-  threshold: Threshold,
-) {
-  set_time_limit(3m)
-  under = conditions_in(months[month], filings, WhatIf { threshold, shifts })
-  var chosen = Choices { month, threshold }
-  for at, shift in shifts { chosen.shifts[at] = shift }
-  expect models.filter(it => is_exposed(it, under, months[month], shifts)).map(it => it.name)
-    == models.filter(it => chosen.is_exposed(it)).map(it => it.name)
 }

@@ -2,9 +2,9 @@
 import test_tabs { BrowserTab, css }
 import ../data/suppliers { supplier_named }
 import ../driving/reading { rows, supplier_rows }
+import ../reference/calculation { Fitted, covered_until, in_euros, region, spending }
+import ../reference/choices { Choices }
 import ../wording { short_euros, signed }
-import ./calculation { Fitted, covered_until, in_euros, region }
-import ./choices { Choices }
 
 pub fn expect_brush(tab: BrowserTab, chosen: Choices) {
   (models, brushed) = (chosen.cars(), chosen.brushed())
@@ -14,24 +14,6 @@ pub fn expect_brush(tab: BrowserTab, chosen: Choices) {
   expect tab.texts(css(".lane:not(.outside) .name")) == brushed.map(model => model.name)
   expect tab.texts(css(".scope strong"))
     == [brushed.size.with_noun("brushed model", "brushed models")]
-}
-
-// A month's spending on the parts that have one label.
-pub data Spend { label: Text, foreign: Int, total: Int }
-
-// The most foreign comes first.
-pub fn spending(parts: [Fitted], label_of: fn(Fitted) -> Text) -> List<Spend> {
-  var found = List<Spend>()
-  for label in Set.of(parts.map(it => label_of(it))) {
-    own = parts.filter(it => label_of(it) == label)
-    found.push(Spend {
-      label,
-      foreign: own.filter(it => it.is_foreign()).sum(it => it.cost * it.cars),
-      total: own.sum(it => it.cost * it.cars),
-    })
-  }
-
-  found.sorted_by(spend => (-spend.foreign, -spend.total))
 }
 
 pub fn short(value: Int) -> Text { short_euros(in_euros(value)) }
