@@ -5,7 +5,7 @@ import ../data/offer_table { all_offers }
 import ../data/rates { months }
 import ../data/suppliers { filings }
 import ../reference/calculation { world_in }
-import ../reference/choices { Choices }
+import ../reference/currency_moves { is_plainly_exposed }
 import ../reference/sourcing { best_choice }
 import ../rules/exposure { is_exposed }
 import ../rules/plan { cheapest_plan }
@@ -38,8 +38,6 @@ test "just the calculation's cars are exposed, in any month and what-if" (
 ) {
   set_time_limit(3m)
   under = conditions_in(months[month], filings, WhatIf { threshold, shifts })
-  var chosen = Choices { month, threshold }
-  for at, shift in shifts { chosen.shifts[at] = shift }
   expect models.filter(it => is_exposed(it, under, months[month], shifts)).map(it => it.name)
-    == models.filter(it => chosen.is_exposed(it)).map(it => it.name)
+    == models.filter(it => is_plainly_exposed(it, month, shifts, threshold)).map(it => it.name)
 }

@@ -3,8 +3,11 @@
 import random
 import test_tabs { BrowserTab, css, open_tab }
 import ../data/fleet { models }
+import ../driving/random_steps { random_narrowing }
 import ../driving/sheet { open_sheet }
-import ../reference/choices { Choices, Step, random_narrowing }
+import ../driving/taking_steps { take_step }
+import ../reference/choices { Choices }
+import ../reference/steps { Step }
 import ../rules/agreement { Country }
 
 with test_tabs
@@ -39,19 +42,22 @@ fn narrowings() -> List<Step> {
 const settings: List<List<Step>> = [
   [:pick("Vistula Cells")],
   [:month(14), :threshold(72), :chase(false)],
-  [:month(3), :shift(:yen, 15), :shift(:zloty, -10), :tick("Kalix Cathode"), :tick("Saale Steel")],
+  [
+    :month(3), :shift(:yen, 15), :shift(:zloty, -10), :include("Kalix Cathode"),
+    :include("Saale Steel"),
+  ],
 ]
 
 test "no brush, filter or search changes a verdict, in any month or what-if" {
   set_time_limit(5m)
   tab = open_tab("/")
   var chosen = Choices {}
-  for step in settings[each(0..settings.size)] { chosen.apply(step, tab) }
+  for step in settings[each(0..settings.size)] { take_step(tab, edit chosen, step) }
   expect tab.count(css(".impact .turned li")) > 0
   (before, sheet_before) = (verdicts(tab), sheet(tab))
 
   for at, step in narrowings() {
-    chosen.apply(step, tab)
+    take_step(tab, edit chosen, step)
     expect verdicts(tab) == before
     if at % 8 == 7 { expect sheet(tab) == sheet_before }
   }

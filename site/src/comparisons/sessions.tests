@@ -2,13 +2,16 @@
 import random
 import test_tabs { BrowserTab, open_tab }
 import ../data/suppliers { Supplier }
+import ../driving/random_steps { random_planning, random_step }
 import ../driving/reading { order_rows }
+import ../driving/taking_steps { take_step }
 import ../expectations/chart_panels { expect_brush, expect_spending, expect_suppliers }
 import ../expectations/currency_panels { expect_currencies, expect_dots }
 import ../expectations/declaration_panels { expect_impact, expect_moves, expect_watchlist }
 import ../expectations/fleet_panels { expect_duty_timeline, expect_lanes, expect_masthead }
 import ../expectations/plan_panels { expect_plan }
-import ../reference/choices { Choices, Step, random_planning, random_step }
+import ../reference/choices { Choices }
+import ../reference/steps { Step }
 
 with test_tabs
 
@@ -31,7 +34,7 @@ fn follow(steps: [Step]) {
   tab = open_tab("/")
   var chosen = Choices {}
   for step in steps {
-    chosen.apply(step, tab)
+    take_step(tab, edit chosen, step)
     expect_page(tab, chosen)
   }
 }
@@ -58,8 +61,8 @@ test "a declared supplier has duty at stake, whoever is ticked beside it" {
 
   // Morava's declaration has lapsed, Calder never had one, and Kitano is abroad.
   follow([
-    :tick("Kitano Precision"), :tick("Morava Harness"), :tick("Vistula Cells"),
-    :tick("Calder Tyres"), :tick("Kitano Precision"), :tick("Vistula Cells"), :month(20),
+    :include("Kitano Precision"), :include("Morava Harness"), :include("Vistula Cells"),
+    :include("Calder Tyres"), :include("Kitano Precision"), :include("Vistula Cells"), :month(20),
     :threshold(80), :close_impact,
   ])
 }
@@ -69,7 +72,7 @@ test "the impact of each supplier alone has the calculation's figures" {
   tab = open_tab("/")
   var chosen = Choices {}
   for supplier in Supplier.all {
-    chosen.apply(:pick(supplier.label), tab)
+    take_step(tab, edit chosen, :pick(supplier.label))
     expect_impact(tab, chosen)
   }
 }
@@ -119,10 +122,10 @@ test "a large plan has the calculation's list by offer, in every month" {
   tab = open_tab("/")
   var chosen = Choices {}
   steps: List<Step> = [:threshold(85), :find_plan, :offer(0, 3), :switch_plan]
-  for step in steps { chosen.apply(step, tab) }
+  for step in steps { take_step(tab, edit chosen, step) }
   expect order_rows(tab).size == 9
   for month in 0..24 {
-    chosen.apply(:month(month), tab)
+    take_step(tab, edit chosen, :month(month))
     expect_plan(tab, chosen)
   }
 }

@@ -2,13 +2,19 @@
 import random
 import test_tabs { BrowserTab, open_tab }
 import ../data/fleet { models }
+import ../driving/random_steps { random_step }
+import ../driving/reading { offer_tick }
 import ../driving/screens { open_tall_tab }
 import ../driving/sheet { open_every_branch, open_sheet }
+import ../driving/taking_steps { take_step }
 import ../expectations/declaration_panels { expect_impact }
 import ../expectations/plan_panels { expect_offers }
-import ../expectations/sheet_panels { expect_facts, expect_first_branches, expect_sheet, expect_whole_tree }
-import ../reference/choices { Choices, Step, random_step }
+import ../expectations/sheet_panels {
+  expect_facts, expect_first_branches, expect_sheet, expect_whole_tree,
+}
+import ../reference/choices { Choices }
 import ../reference/sourcing { open_numbers }
+import ../reference/steps { Step, record }
 import ../rules/parts { Model }
 
 with test_tabs
@@ -27,7 +33,7 @@ fn inspect(tab: BrowserTab, edit chosen: Choices, model: Model, next_month: Int)
   expect_all_of_sheet(tab, chosen, model)
 
   tab.type("Month of this sheet", "{next_month}")
-  chosen.month = next_month
+  record(edit chosen, :month(next_month))
   expect_all_of_sheet(tab, chosen, model)
   tab.click("Close")
 }
@@ -36,7 +42,7 @@ test "a picked supplier marks what would change, and the parts still count as th
   set_time_limit(3m)
   tab = open_tall_tab()
   var chosen = Choices {}
-  chosen.apply(:pick(each("Vistula Cells", "Morava Harness")), tab)
+  take_step(tab, edit chosen, :pick(each("Vistula Cells", "Morava Harness")))
   hybrid =
     models.first_where(model => model.name == "Avocet Hybrid") else panic("it's in the fleet")
   inspect(tab, edit chosen, hybrid, 14)
@@ -55,7 +61,7 @@ test "whatever mix is picked, the question is about just those whose declaration
 
   // This is a Gray code, which comes to every mix by one tick at a time.
   for step in 1..(1 << mixed.size) {
-    chosen.apply(:tick(mixed[step.trailing_zeros()]), tab)
+    take_step(tab, edit chosen, :include(mixed[step.trailing_zeros()]))
     expect_impact(tab, chosen)
     model = models[step % models.size]
     open_sheet(tab, model.name)
@@ -70,7 +76,7 @@ test "each model's sheet has the calculation's figures, after random steps" {
   tab = open_tall_tab()
   var rng = random.new(third), chosen = Choices {}
   for at in third..models.size by 3 {
-    for _ in 0..5 { chosen.apply(random_step(edit rng), tab) }
+    for _ in 0..5 { take_step(tab, edit chosen, random_step(edit rng)) }
     inspect(tab, edit chosen, models[at], rng.below(24))
   }
 }
@@ -78,19 +84,21 @@ test "each model's sheet has the calculation's figures, after random steps" {
 // Between them, the Dunlin Hybrid, the Dunlin Electric and the Plover have every offer.
 test "a sheet follows each click on an offer, whoever is picked" {
   set_time_limit(5m)
-  model = models[each(3, 4, 5)]
+  at = each(3, 4, 5)
+  model = models[at]
   tab = open_tall_tab()
   var chosen = Choices {}
   steps: List<Step> = [:shift(:yuan, 7), :find_plan, :pick("Penrose Chassis"), :threshold(77)]
-  for step in steps { chosen.apply(step, tab) }
+  for step in steps { take_step(tab, edit chosen, step) }
   inspect(tab, edit chosen, model, 20)
 
-  chosen.apply(:switch_plan, tab)
+  take_step(tab, edit chosen, :switch_plan)
   open_sheet(tab, model.name)
   open_every_branch(tab)
   expect_all_of_sheet(tab, chosen, model)
   for number in open_numbers(model) {
-    chosen.click_offer(model, number, tab)
+    tab.click(offer_tick(number))
+    record(edit chosen, :offer(at, number))
     expect_all_of_sheet(tab, chosen, model)
   }
 }

@@ -2,8 +2,10 @@
 import random { Rng }
 import test_tabs { BrowserTab, css, open_tab }
 import ../data/fleet { models }
+import ../driving/random_steps { random_planning }
+import ../driving/taking_steps { take_step }
 import ../expectations/plan_panels { expect_plan }
-import ../reference/choices { Choices, random_planning }
+import ../reference/choices { Choices }
 
 with test_tabs
 
@@ -26,11 +28,11 @@ fn Analyst.act(edit self, edit rng: Rng) {
       @chosen = Choices { plan: before.plan }
       @earlier = []
     }
-    1 => @chosen.apply(:month(rng.below(24)), @tab)
-    2 => @chosen.apply(:back_to_records, @tab)
+    1 => take_step(@tab, edit @chosen, :month(rng.below(24)))
+    2 => take_step(@tab, edit @chosen, :back_to_records)
     3..=7 => @undo()
     else => {
-      @chosen.apply(random_planning(edit rng), @tab)
+      take_step(@tab, edit @chosen, random_planning(edit rng))
       if offers_in(@chosen) != offers_in(before) { @earlier.push(before) }
     }
   }

@@ -23,7 +23,7 @@ pub fn expect_currencies(tab: BrowserTab, chosen: Choices) {
   expected = moving.map(currency => {
     rise = F64(world.rates[Int(currency)]) / F64(months[0].quotes[Int(currency)]) - 100.0
     effect = brushed.sum(model => world.effect(currency, model)) / F64(max(1, brushed.size))
-    first = tipping(chosen, currency, free)
+    first = chosen.tipping(currency, free)
       .map(((names, shift)) => "{in_a_list(names)} at {signed(shift)}%")
     [
       Text(currency.code),
@@ -55,25 +55,11 @@ pub fn expect_model_currencies(tab: BrowserTab, chosen: Choices, model: Model) {
   world = chosen.world()
   verb = if world.is_free(model) { "Fails" } else { "Qualifies" }
   expected = moving.sorted_by(currency => world.effect(currency, model)).map(currency => {
-    moves = tipping(chosen, currency, [model]).map(((_, shift)) => "{signed(shift)}%")
+    moves = chosen.tipping(currency, [model]).map(((_, shift)) => "{signed(shift)}%")
     first = if moves.is_empty() { "–" } else { "{verb} at {moves.join(" or ")}" }
     "{currency.label} {change(world.effect(currency, model))} {first}"
   })
 
   list = ".model-currencies"
   expect rows(tab, ["{list} .label", "{list} .points", "{list} .tipping"]) == expected
-}
-
-// Lists every place on the slider that changes a verdict, and keeps those nearest to its thumb.
-fn tipping(chosen: Choices, currency: Currency, models: [Model]) -> List<(List<Text>, Int)> {
-  (world, thumb) = (chosen.world(), chosen.shifts[Int(currency)])
-  var found = List<(List<Text>, Int)>()
-  for shift in -20..=20 {
-    moved = world.with_rate(currency, chosen.month, shift)
-    tipped = models.filter(model => moved.is_free(model) != world.is_free(model))
-    if not tipped.is_empty() { found.push((tipped.map(model => model.name), shift)) }
-  }
-
-  nearest = found.map(((_, shift)) => (shift - thumb).abs()).min()
-  found.filter(((_, shift)) => (shift - thumb).abs() == nearest)
 }

@@ -4,7 +4,9 @@ import ../data/fleet { models }
 import ../driving/reading { offer_tick, order_rows, plan_rows, plan_totals }
 import ../reference/calculation { in_euros, region }
 import ../reference/choices { Choices }
-import ../reference/sourcing { after_click, built_with, needs, net_saving, open_numbers, ordered, parts_bill, terms }
+import ../reference/sourcing {
+  after_click, built_with, needs, net_saving, open_numbers, ordered, parts_bill, terms,
+}
 import ../rules/parts { Model }
 import ../wording { euros, in_a_list, points, signed }
 import ./declaration_panels { status }
