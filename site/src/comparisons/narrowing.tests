@@ -6,7 +6,7 @@ import ../data/fleet { models }
 import ../driving/random_steps { random_narrowing }
 import ../driving/sheet { open_sheet }
 import ../driving/taking_steps { take_step }
-import ../reference/choices { Choices }
+import ../reference/page_state { PageState }
 import ../reference/steps { Step }
 import ../rules/agreement { Country }
 
@@ -51,13 +51,13 @@ const settings: List<List<Step>> = [
 test "no brush, filter or search changes a verdict, in any month or what-if" {
   set_time_limit(5m)
   tab = open_tab("/")
-  var chosen = Choices {}
-  for step in settings[each(0..settings.size)] { take_step(tab, edit chosen, step) }
+  var state = PageState {}
+  for step in settings[each(0..settings.size)] { take_step(tab, edit state, step) }
   expect tab.count(css(".impact .turned li")) > 0
   (before, sheet_before) = (verdicts(tab), sheet(tab))
 
   for at, step in narrowings() {
-    take_step(tab, edit chosen, step)
+    take_step(tab, edit state, step)
     expect verdicts(tab) == before
     if at % 8 == 7 { expect sheet(tab) == sheet_before }
   }

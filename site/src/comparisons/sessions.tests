@@ -10,37 +10,37 @@ import ../expectations/currency_panels { expect_currencies, expect_dots }
 import ../expectations/declaration_panels { expect_impact, expect_moves, expect_watchlist }
 import ../expectations/fleet_panels { expect_duty_timeline, expect_lanes, expect_masthead }
 import ../expectations/plan_panels { expect_plan }
-import ../reference/choices { Choices }
+import ../reference/page_state { PageState }
 import ../reference/steps { Step }
 
 with test_tabs
 
-fn expect_page(tab: BrowserTab, chosen: Choices) {
-  expect_masthead(tab, chosen)
-  expect_duty_timeline(tab, chosen)
-  expect_lanes(tab, chosen)
-  expect_brush(tab, chosen)
-  expect_spending(tab, chosen)
-  expect_suppliers(tab, chosen)
-  expect_impact(tab, chosen)
-  expect_moves(tab, chosen)
-  expect_watchlist(tab, chosen)
-  expect_currencies(tab, chosen)
-  expect_dots(tab, chosen)
-  expect_plan(tab, chosen)
+fn expect_page(tab: BrowserTab, state: PageState) {
+  expect_masthead(tab, state)
+  expect_duty_timeline(tab, state)
+  expect_lanes(tab, state)
+  expect_brush(tab, state)
+  expect_spending(tab, state)
+  expect_suppliers(tab, state)
+  expect_impact(tab, state)
+  expect_moves(tab, state)
+  expect_watchlist(tab, state)
+  expect_currencies(tab, state)
+  expect_dots(tab, state)
+  expect_plan(tab, state)
 }
 
 fn follow(steps: [Step]) {
   tab = open_tab("/")
-  var chosen = Choices {}
+  var state = PageState {}
   for step in steps {
-    take_step(tab, edit chosen, step)
-    expect_page(tab, chosen)
+    take_step(tab, edit state, step)
+    expect_page(tab, state)
   }
 }
 
 // The views' own tests have this state's figures written out, so they check the calculation too.
-test "the page opens with the calculation's figures" { expect_page(open_tab("/"), Choices {}) }
+test "the page opens with the calculation's figures" { expect_page(open_tab("/"), PageState {}) }
 
 test "a supposed threshold and supposed rates reach every figure, in any month" {
   set_time_limit(3m)
@@ -70,10 +70,10 @@ test "a declared supplier has duty at stake, whoever is ticked beside it" {
 test "the impact of each supplier alone has the calculation's figures" {
   set_time_limit(3m)
   tab = open_tab("/")
-  var chosen = Choices {}
+  var state = PageState {}
   for supplier in Supplier.all {
-    take_step(tab, edit chosen, :pick(supplier.label))
-    expect_impact(tab, chosen)
+    take_step(tab, edit state, :pick(supplier.label))
+    expect_impact(tab, state)
   }
 }
 
@@ -120,13 +120,13 @@ test "a plan reaches every figure while it's applied, and none while it isn't" {
 test "a large plan has the calculation's list by offer, in every month" {
   set_time_limit(3m)
   tab = open_tab("/")
-  var chosen = Choices {}
+  var state = PageState {}
   steps: List<Step> = [:threshold(85), :find_plan, :offer(0, 3), :switch_plan]
-  for step in steps { take_step(tab, edit chosen, step) }
+  for step in steps { take_step(tab, edit state, step) }
   expect order_rows(tab).size == 9
   for month in 0..24 {
-    take_step(tab, edit chosen, :month(month))
-    expect_plan(tab, chosen)
+    take_step(tab, edit state, :month(month))
+    expect_plan(tab, state)
   }
 }
 

@@ -5,46 +5,46 @@ import ../data/fleet { models }
 import ../driving/random_steps { random_planning }
 import ../driving/taking_steps { take_step }
 import ../expectations/plan_panels { expect_plan }
-import ../reference/choices { Choices }
+import ../reference/page_state { PageState }
 
 with test_tabs
 
 // `earlier` has what was chosen just before each change that this tab can still take back.
-data Analyst { tab: BrowserTab, chosen: Choices = Choices {}, earlier: List<Choices> = [] }
+data Analyst { tab: BrowserTab, state: PageState = PageState {}, earlier: List<PageState> = [] }
 
-fn offers_in(chosen: Choices) -> List<List<Int>> { models.map(model => chosen.offers_of(model)) }
+fn offers_in(state: PageState) -> List<List<Int>> { models.map(model => state.offers_of(model)) }
 
 fn Analyst.undo(edit self) {
   before = @earlier.pop() else return
   @tab.click("Undo")
-  @chosen = Choices { ..@chosen, plan: before.plan, is_applied: before.is_applied }
+  @state = PageState { ..@state, plan: before.plan, is_applied: before.is_applied }
 }
 
 fn Analyst.act(edit self, edit rng: Rng) {
-  before = copy @chosen
+  before = copy @state
   match rng.below(20) {
     0 => {
       @tab.reload()
-      @chosen = Choices { plan: before.plan }
+      @state = PageState { plan: before.plan }
       @earlier = []
     }
-    1 => take_step(@tab, edit @chosen, :month(rng.below(24)))
-    2 => take_step(@tab, edit @chosen, :back_to_records)
+    1 => take_step(@tab, edit @state, :month(rng.below(24)))
+    2 => take_step(@tab, edit @state, :back_to_records)
     3..=7 => @undo()
     else => {
-      take_step(@tab, edit @chosen, random_planning(edit rng))
-      if offers_in(@chosen) != offers_in(before) { @earlier.push(before) }
+      take_step(@tab, edit @state, random_planning(edit rng))
+      if offers_in(@state) != offers_in(before) { @earlier.push(before) }
     }
   }
 }
 
 fn Analyst.hear(edit self, other: Analyst) {
-  if offers_in(@chosen) != offers_in(other.chosen) { @earlier = [] }
-  @chosen.plan = other.chosen.plan
+  if offers_in(@state) != offers_in(other.state) { @earlier = [] }
+  @state.plan = other.state.plan
 }
 
 fn Analyst.expect_page(self) {
-  expect_plan(@tab, @chosen)
+  expect_plan(@tab, @state)
   expect @tab.count(css("button:enabled", text: "Undo")) == min(1, @earlier.size)
 }
 

@@ -2,15 +2,15 @@
 import test_tabs { BrowserTab, css }
 import ../data/rates { months }
 import ../driving/reading { rows }
-import ../reference/choices { Choices }
+import ../reference/page_state { PageState }
 import ../rules/money { Currency }
 import ../rules/parts { Model }
 import ../wording { change, in_a_list, signed }
 
 const moving = Currency.all.filter(currency => currency != :euro)
 
-pub fn expect_currencies(tab: BrowserTab, chosen: Choices) {
-  (world, brushed) = (chosen.world(), chosen.brushed())
+pub fn expect_currencies(tab: BrowserTab, state: PageState) {
+  (world, brushed) = (state.world(), state.brushed())
   free = brushed.filter(model => world.is_free(model))
 
   // Only a model that qualifies can be said to withstand every move.
@@ -23,14 +23,14 @@ pub fn expect_currencies(tab: BrowserTab, chosen: Choices) {
   expected = moving.map(currency => {
     rise = F64(world.rates[Int(currency)]) / F64(months[0].quotes[Int(currency)]) - 100.0
     effect = brushed.sum(model => world.effect(currency, model)) / F64(max(1, brushed.size))
-    first = chosen.tipping(currency, free)
+    first = state.tipping(currency, free)
       .map(((names, shift)) => "{in_a_list(names)} at {signed(shift)}%")
     [
       Text(currency.code),
       "{change(rise, places: 1)}%",
       change(effect),
       if first.is_empty() { otherwise } else { first.join("; ") },
-      "{signed(chosen.shifts[Int(currency)])}%",
+      "{signed(state.shifts[Int(currency)])}%",
     ].join(" ")
   })
 
@@ -41,21 +41,21 @@ pub fn expect_currencies(tab: BrowserTab, chosen: Choices) {
 
 // Each dot is on the month, at the rate in force, or at the drawing's edge if that's over 13.5%
 // out.
-pub fn expect_dots(tab: BrowserTab, chosen: Choices) {
-  world = chosen.world()
+pub fn expect_dots(tab: BrowserTab, state: PageState) {
+  world = state.world()
   for at, currency in moving {
     dot = css(".rates tbody tr:nth-child({at + 1}) circle")
     rise = F64(world.rates[Int(currency)]) / F64(months[0].quotes[Int(currency)]) - 100.0
-    expect tab.attribute(dot, "cx") == "{chosen.month * 4}"
+    expect tab.attribute(dot, "cx") == "{state.month * 4}"
     expect (tab.attribute(dot, "cy") else "").to_float() == (-rise).clamp(-13.5, 13.5).round_to(1)
   }
 }
 
-pub fn expect_model_currencies(tab: BrowserTab, chosen: Choices, model: Model) {
-  world = chosen.world()
+pub fn expect_model_currencies(tab: BrowserTab, state: PageState, model: Model) {
+  world = state.world()
   verb = if world.is_free(model) { "Fails" } else { "Qualifies" }
   expected = moving.sorted_by(currency => world.effect(currency, model)).map(currency => {
-    moves = chosen.tipping(currency, [model]).map(((_, shift)) => "{signed(shift)}%")
+    moves = state.tipping(currency, [model]).map(((_, shift)) => "{signed(shift)}%")
     first = if moves.is_empty() { "–" } else { "{verb} at {moves.join(" or ")}" }
     "{currency.label} {change(world.effect(currency, model))} {first}"
   })

@@ -4,30 +4,30 @@ import ../data/rates { months }
 import ../data/suppliers { supplier_named }
 import ../driving/reading { css_percent, headline_figures, rows, style }
 import ../reference/calculation { World, covered_until, region, spending }
-import ../reference/choices { Choices }
+import ../reference/page_state { PageState }
 import ../rules/parts { Item }
 import ../wording { euros, points, short_euros, short_month }
 import ./chart_panels { short }
 import ./fleet_panels { tone }
 
-pub fn expect_impact(tab: BrowserTab, chosen: Choices) {
+pub fn expect_impact(tab: BrowserTab, state: PageState) {
   expect tab.texts(css(".by-supplier .supplier:has(:checked) [aria-pressed=true]"))
-    == tab.texts(css(".by-supplier .label")).filter(name => chosen.picked.has(name))
-  expect tab.texts(css(".impact .who")) == chosen.picked.map(name => {
+    == tab.texts(css(".by-supplier .label")).filter(name => state.picked.has(name))
+  expect tab.texts(css(".impact .who")) == state.picked.map(name => {
     country = supplier_named(name).country
-    status = if region.has(country) { status(name, chosen.month) } else { "Outside the region" }
-    "{if chosen.picked.size == 1 { country.label } else { name }} · {status}"
+    status = if region.has(country) { status(name, state.month) } else { "Outside the region" }
+    "{if state.picked.size == 1 { country.label } else { name }} · {status}"
   })
 
-  if chosen.picked.is_empty() {
+  if state.picked.is_empty() {
     expect tab.count(css(".impact")) == 0
-  } else if question(chosen) is some(asked) {
+  } else if question(state) is some(asked) {
     expect tab.texts(css(".impact h2")) == [asked]
-    expect_total(tab, chosen)
-    expect_cars(tab, chosen)
+    expect_total(tab, state)
+    expect_cars(tab, state)
   } else {
-    expect tab.texts(css(".impact h2")) == [who(chosen.picked)]
-    expect_imports(tab, chosen)
+    expect tab.texts(css(".impact h2")) == [who(state.picked)]
+    expect_imports(tab, state)
   }
 }
 
@@ -38,11 +38,11 @@ pub fn status(supplier: Str, month: Int) -> Text {
 }
 
 // Only a declared supplier can lose a declaration, and only one in the region can be granted one.
-pub fn question(chosen: Choices) -> Text? {
-  world = chosen.world()
-  losing = chosen.picked.filter(name => world.declared.has(name))
+pub fn question(state: PageState) -> Text? {
+  world = state.world()
+  losing = state.picked.filter(name => world.declared.has(name))
   if not losing.is_empty() { return "Without {who(losing)}" }
-  gaining = chosen.picked.filter(name => region.has(supplier_named(name).country))
+  gaining = state.picked.filter(name => region.has(supplier_named(name).country))
   if gaining.is_empty() { none } else { "If {who(gaining)} declared" }
 }
 
@@ -50,11 +50,11 @@ fn who(names: [Text]) -> Text {
   if names.size == 1 { names[0] } else { "{names.size} suppliers" }
 }
 
-fn expect_total(tab: BrowserTab, chosen: Choices) {
-  (world, supposed, brushed) = (chosen.world(), chosen.supposed(), chosen.brushed())
-  whole = (supposed.bill(chosen.cars()) - world.bill(chosen.cars())).abs()
+fn expect_total(tab: BrowserTab, state: PageState) {
+  (world, supposed, brushed) = (state.world(), state.supposed(), state.brushed())
+  whole = (supposed.bill(state.cars()) - world.bill(state.cars())).abs()
   part = (supposed.bill(brushed) - world.bill(brushed)).abs()
-  what = if chosen.is_withdrawing() { "at stake" } else { "saved" }
+  what = if state.is_withdrawing() { "at stake" } else { "saved" }
   expect tab.has_text(css(".impact .total"), "{euros(whole)} of duty {what} a month")
   expect tab.texts(css(".impact .total small"))
     == if whole == 0 {
@@ -64,10 +64,10 @@ fn expect_total(tab: BrowserTab, chosen: Choices) {
     }
 }
 
-fn expect_cars(tab: BrowserTab, chosen: Choices) {
-  (world, supposed) = (chosen.world(), chosen.supposed())
+fn expect_cars(tab: BrowserTab, state: PageState) {
+  (world, supposed) = (state.world(), state.supposed())
   var turned = List<Text>(), shaken = List<Text>()
-  for model in chosen.lineup() {
+  for model in state.lineup() {
     is_unchanged = world.worth(model.components) == supposed.worth(model.components)
     move = if is_unchanged { "unchanged" } else { "→ {points(supposed.margin(model))}" }
     car = "{model.name} {points(world.margin(model))} {move}"
@@ -86,7 +86,7 @@ fn expect_cars(tab: BrowserTab, chosen: Choices) {
       == cars
   }
 
-  verb = if chosen.is_withdrawing() { "fail" } else { "qualify" }
+  verb = if state.is_withdrawing() { "fail" } else { "qualify" }
   if turned.is_empty() {
     expect tab.texts(css(".cars > p")) == ["No model would {verb} because of this."]
   } else {
@@ -115,17 +115,17 @@ fn changing_sides(items: [Item], world: World, supposed: World) -> List<Text> {
   found
 }
 
-fn expect_imports(tab: BrowserTab, chosen: Choices) {
-  world = chosen.world()
-  parts = chosen.lineup().flat_map(model => world.parts_of(model))
-  spends = spending(parts.filter(it => chosen.picked.has(it.part.supplier)), it => it.component)
+fn expect_imports(tab: BrowserTab, state: PageState) {
+  world = state.world()
+  parts = state.lineup().flat_map(model => world.parts_of(model))
+  spends = spending(parts.filter(it => state.picked.has(it.part.supplier)), it => it.component)
   expect tab.has_text(css(".impact"), "Nothing is at stake.")
   expect rows(tab, [".import .name", ".import .duty"])
     == spends.map(spend => "{spend.label} {short(spend.total)}")
 }
 
-pub fn expect_moves(tab: BrowserTab, chosen: Choices) {
-  (world, supposed, lineup) = (chosen.world(), chosen.supposed(), chosen.lineup())
+pub fn expect_moves(tab: BrowserTab, state: PageState) {
+  (world, supposed, lineup) = (state.world(), state.supposed(), state.lineup())
   moving = lineup.filter(model => world.margin(model) != supposed.margin(model))
   expect tab.texts(css(".lane:has(.move) .name")) == moving.map(model => model.name)
   expect tab.texts(css(".lane:has(.crosses) .name"))
@@ -145,9 +145,9 @@ fn place(margin: Int) -> Text {
   "left: {css_percent((margin.clamp(-2000, 2000) + 2000) * 25)};"
 }
 
-pub fn expect_watchlist(tab: BrowserTab, chosen: Choices) {
-  (world, models) = (chosen.world(), chosen.cars())
-  (ending, lapsed) = (chosen.to_chase(true), chosen.to_chase(false))
+pub fn expect_watchlist(tab: BrowserTab, state: PageState) {
+  (world, models) = (state.world(), state.cars())
+  (ending, lapsed) = (state.to_chase(true), state.to_chase(false))
   at_stake = group(
     "Ending within 3 months",
     ending,
@@ -160,7 +160,7 @@ pub fn expect_watchlist(tab: BrowserTab, chosen: Choices) {
   )
   expect rows(tab, [".watchlist .label", ".watchlist .worth"]) == at_stake + to_save
   expect tab.texts(css(".watchlist small"))
-    == (ending + lapsed).map(name => status(name, chosen.month))
+    == (ending + lapsed).map(name => status(name, state.month))
 
   expect headline_figures(tab)[3] == short_euros(world.stake(models, ending))
   expect tab.texts(css(".figures dd + dd"))[3]

@@ -3,7 +3,7 @@ import test_tabs { BrowserTab, css }
 import ../data/rates { months }
 import ../driving/reading { css_percent, rows }
 import ../reference/calculation { World, in_euros }
-import ../reference/choices { Choices }
+import ../reference/page_state { PageState }
 import ../rules/parts { Item, Model }
 import ../wording { euros, month_name, percent, points }
 import ./currency_panels { expect_model_currencies }
@@ -11,35 +11,35 @@ import ./declaration_panels { question }
 import ./fleet_panels { expect_columns, suppositions, tone }
 
 // This leaves out the tree, whose rows depend on which branches are open.
-pub fn expect_sheet(tab: BrowserTab, chosen: Choices, model: Model) {
-  expect_heading(tab, chosen, model)
-  expect_facts(tab, chosen, model)
-  expect_foreign_parts(tab, chosen.world(), model)
-  expect_model_currencies(tab, chosen, model)
+pub fn expect_sheet(tab: BrowserTab, state: PageState, model: Model) {
+  expect_heading(tab, state, model)
+  expect_facts(tab, state, model)
+  expect_foreign_parts(tab, state.world(), model)
+  expect_model_currencies(tab, state, model)
 
-  history = List.filled_by(months.size, month => chosen.world_in(month).margin(model))
-  expect_columns(tab, ".margin-timeline", chosen, month => points(history[month]))
+  history = List.filled_by(months.size, month => state.world_in(month).margin(model))
+  expect_columns(tab, ".margin-timeline", state, month => points(history[month]))
   expect tab.texts(css(".margin-timeline small"))
     == ["Between {points(history.sorted()[0])} and {points(history.sorted()[months.size - 1])}"]
 }
 
-fn expect_heading(tab: BrowserTab, chosen: Choices, model: Model) {
-  margin = chosen.world().margin(model)
+fn expect_heading(tab: BrowserTab, state: PageState, model: Model) {
+  margin = state.world().margin(model)
   verdict = if margin < 0 { "Pays duty" } else if margin < 200 { "On the edge" } else { "Clear" }
-  supposing = if chosen.is_supposing() { ", supposing {suppositions(chosen)}" } else { "" }
+  supposing = if state.is_supposing() { ", supposing {suppositions(state)}" } else { "" }
   var words: List<Text> = [model.name, verdict]
-  if chosen.is_exposed(model) { words.push("Exposed") }
-  words.push("{month_name(months[chosen.month].date)}{supposing}")
+  if state.is_exposed(model) { words.push("Exposed") }
+  words.push("{month_name(months[state.month].date)}{supposing}")
   expect tab.texts(css("dialog .top.{tone(margin)} > :is(h2, span)")) == words
 }
 
-pub fn expect_facts(tab: BrowserTab, chosen: Choices, model: Model) {
-  world = chosen.world()
+pub fn expect_facts(tab: BrowserTab, state: PageState, model: Model) {
+  world = state.world()
   worth = world.worth(model.components)
   var facts: List<Text> = [
     "Margin",
     points(world.margin(model)),
-    "points from {chosen.threshold}%",
+    "points from {state.threshold}%",
     "Regional content",
     percent(worth.share()),
     "{euros(in_euros(worth.regional))} of {euros(in_euros(worth.value))}",
@@ -47,8 +47,8 @@ pub fn expect_facts(tab: BrowserTab, chosen: Choices, model: Model) {
     euros(world.duty(model)),
     "{Int(model.cars_a_month).with_commas()} cars at {euros(world.duty_a_car(model))}",
   ]
-  if question(chosen) is some(asked) {
-    facts += [asked, points(chosen.supposed().margin(model)), "would be its margin"]
+  if question(state) is some(asked) {
+    facts += [asked, points(state.supposed().margin(model)), "would be its margin"]
   }
 
   expect tab.texts(css(".facts :is(dt, dd)")) == facts
@@ -82,10 +82,10 @@ pub fn expect_first_branches(tab: BrowserTab, world: World, model: Model) {
   expect tab.texts(css(".tree [aria-expanded=true] strong")) == failing
 }
 
-pub fn expect_whole_tree(tab: BrowserTab, chosen: Choices, model: Model) {
+pub fn expect_whole_tree(tab: BrowserTab, state: PageState, model: Model) {
   expect rows(tab, [".tree .what", ".tree .how", ".tree .cost"])
-    == tree_rows(model.components, chosen.world(), chosen.supposed(), false)
-  expect_meters(tab, model.components, chosen.world())
+    == tree_rows(model.components, state.world(), state.supposed(), false)
+  expect_meters(tab, model.components, state.world())
 }
 
 // Each is filled to its assembly's present share, whoever is picked.

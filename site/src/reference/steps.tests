@@ -1,7 +1,7 @@
 // What an analyst can do on the page, and what each step does to the plain record.
 import ../data/fleet { models }
 import ../rules/money { Currency }
-import ./choices { Choices }
+import ./page_state { PageState }
 import ./sourcing { after_click, best_choice }
 
 pub type Step =
@@ -23,45 +23,45 @@ pub type Step =
   | clear_plan
   | switch_plan
 
-pub fn record(edit chosen: Choices, step: Step) {
+pub fn record(edit state: PageState, step: Step) {
   match step {
-    :month(month) => chosen.month = month
-    :threshold(threshold) => chosen.threshold = threshold
-    :shift(currency, shift) => chosen.shifts[Int(currency)] = shift
+    :month(month) => state.month = month
+    :threshold(threshold) => state.threshold = threshold
+    :shift(currency, shift) => state.shifts[Int(currency)] = shift
     :back_to_records => {
-      chosen.threshold = 75
-      chosen.shifts.fill(0)
-      chosen.is_applied = false
+      state.threshold = 75
+      state.shifts.fill(0)
+      state.is_applied = false
     }
     :brush(low, high) => {
-      chosen.low = low
-      chosen.high = high
+      state.low = low
+      state.high = high
     }
-    :country(label) => chosen.country = toggled(chosen.country, label)
-    :component(label) => chosen.component = toggled(chosen.component, label)
-    :search(words) => chosen.search = words
-    :pick(supplier) => chosen.picked = if chosen.picked == [supplier] { [] } else { [supplier] }
+    :country(label) => state.country = toggled(state.country, label)
+    :component(label) => state.component = toggled(state.component, label)
+    :search(words) => state.search = words
+    :pick(supplier) => state.picked = if state.picked == [supplier] { [] } else { [supplier] }
     :include(supplier) => {
-      others = chosen.picked.filter(other => other != supplier)
-      chosen.picked = if chosen.picked.has(supplier) { others } else { others + [supplier] }
+      others = state.picked.filter(other => other != supplier)
+      state.picked = if state.picked.has(supplier) { others } else { others + [supplier] }
     }
-    :chase(is_ending) => chosen.picked = chosen.to_chase(is_ending)
-    :close_impact => chosen.picked = []
+    :chase(is_ending) => state.picked = state.to_chase(is_ending)
+    :close_impact => state.picked = []
     :offer(at, number) => {
-      if not chosen.offers_of(models[at]).has(number) { chosen.is_applied = true }
-      chosen.plan[models[at].name] = after_click(chosen.offers_of(models[at]), number)
+      if not state.offers_of(models[at]).has(number) { state.is_applied = true }
+      state.plan[models[at].name] = after_click(state.offers_of(models[at]), number)
     }
-    :cushion(points) => chosen.cushion = points
+    :cushion(points) => state.cushion = points
     :find_plan => {
-      world = chosen.world()
-      chosen.plan = Map.of(models, model => (model.name, best_choice(world, model, chosen.cushion)))
-      chosen.is_applied = true
+      world = state.world()
+      state.plan = Map.of(models, model => (model.name, best_choice(world, model, state.cushion)))
+      state.is_applied = true
     }
     :clear_plan => {
-      chosen.plan = Map()
-      chosen.is_applied = false
+      state.plan = Map()
+      state.is_applied = false
     }
-    :switch_plan => chosen.is_applied = not chosen.is_applied
+    :switch_plan => state.is_applied = not state.is_applied
   }
 }
 

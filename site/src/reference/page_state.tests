@@ -9,7 +9,7 @@ import ./currency_moves { is_plainly_exposed, tipping }
 import ./sourcing { built_with }
 
 // The defaults are how the page opens.
-pub data Choices {
+pub data PageState {
   month: Int = 23,
   threshold: Int = 75,
   shifts: [Int; 9] = [0; 9],
@@ -24,32 +24,32 @@ pub data Choices {
   cushion: Int = 0,
 }
 
-pub fn Choices.is_supposing(self) -> Bool {
+pub fn PageState.is_supposing(self) -> Bool {
   @is_applied or @threshold != 75 or @shifts.any(shift => shift != 0)
 }
 
-pub fn Choices.world(self) -> World { @world_in(@month) }
+pub fn PageState.world(self) -> World { @world_in(@month) }
 
-pub fn Choices.world_in(self, month: Int) -> World { world_in(month, @shifts, @threshold) }
+pub fn PageState.world_in(self, month: Int) -> World { world_in(month, @shifts, @threshold) }
 
-pub fn Choices.offers_of(self, model: Model) -> List<Int> { @plan.get(model.name) else [] }
+pub fn PageState.offers_of(self, model: Model) -> List<Int> { @plan.get(model.name) else [] }
 
-pub fn Choices.planned(self, model: Model) -> Model { built_with(model, @offers_of(model)) }
+pub fn PageState.planned(self, model: Model) -> Model { built_with(model, @offers_of(model)) }
 
 // The car that the page's figures are for.
-pub fn Choices.car(self, model: Model) -> Model {
+pub fn PageState.car(self, model: Model) -> Model {
   if @is_applied { @planned(model) } else { model }
 }
 
-pub fn Choices.cars(self) -> List<Model> { models.map(model => @car(model)) }
+pub fn PageState.cars(self) -> List<Model> { models.map(model => @car(model)) }
 
-pub fn Choices.lineup(self) -> List<Model> {
+pub fn PageState.lineup(self) -> List<Model> {
   world = @world()
   @cars().sorted_by(model => world.margin(model))
 }
 
 // At an end of the axis, the brush also has the margins beyond it.
-pub fn Choices.brushed(self) -> List<Model> {
+pub fn PageState.brushed(self) -> List<Model> {
   world = @world()
   @lineup().filter(model => {
     points = world.margin(model).floor_div(100)
@@ -57,26 +57,26 @@ pub fn Choices.brushed(self) -> List<Model> {
   })
 }
 
-pub fn Choices.is_exposed(self, car: Model) -> Bool {
+pub fn PageState.is_exposed(self, car: Model) -> Bool {
   is_plainly_exposed(car, @month, @shifts, @threshold)
 }
 
-pub fn Choices.tipping(self, currency: Currency, cars: [Model]) -> List<(List<Text>, Int)> {
+pub fn PageState.tipping(self, currency: Currency, cars: [Model]) -> List<(List<Text>, Int)> {
   tipping(cars, currency, @month, @shifts, @threshold)
 }
 
-pub fn Choices.is_withdrawing(self) -> Bool {
+pub fn PageState.is_withdrawing(self) -> Bool {
   world = @world()
   world.without(@picked).declared.size < world.declared.size
 }
 
 // The world in which the picked suppliers' declarations have changed.
-pub fn Choices.supposed(self) -> World {
+pub fn PageState.supposed(self) -> World {
   if @is_withdrawing() { @world().without(@picked) } else { @world().including(@picked) }
 }
 
 // The suppliers in one of the watchlist's two groups.
-pub fn Choices.to_chase(self, is_ending: Bool) -> List<Text> {
+pub fn PageState.to_chase(self, is_ending: Bool) -> List<Text> {
   world = @world()
   coming = [1, 2, 3].map(ahead => months_after(months[@month].date, ahead))
   regional = Supplier.all.filter(it => region.has(it.country)).map(it => Text(it.label))
