@@ -9,7 +9,9 @@ import ../driving/sheet { open_every_branch, open_sheet }
 import ../driving/taking_steps { take_step }
 import ../expectations/declaration_panels { expect_impact }
 import ../expectations/plan_panels { expect_offers }
-import ../expectations/sheet_panels { expect_facts, expect_first_branches, expect_sheet, expect_whole_tree }
+import ../expectations/sheet_panels {
+  expect_facts, expect_first_branches, expect_sheet, expect_whole_tree,
+}
 import ../reference/page_state { PageState }
 import ../reference/sourcing { open_numbers }
 import ../reference/steps { Step, record }

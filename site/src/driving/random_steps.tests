@@ -39,6 +39,17 @@ pub fn random_planning(edit rng: Rng) -> Step {
   }
 }
 
+// A step for a session that plans, takes changes back and sometimes starts afresh.
+pub fn random_undoing(edit rng: Rng) -> Step {
+  match rng.below(20) {
+    0 => :reload
+    1 => :month(rng.below(24))
+    2 => :back_to_records
+    3..=7 => :undo
+    else => random_planning(edit rng)
+  }
+}
+
 // A step that only changes what the charts show.
 pub fn random_narrowing(edit rng: Rng) -> Step {
   match rng.below(6) {

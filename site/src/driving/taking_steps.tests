@@ -23,6 +23,7 @@ fn is_available(tab: BrowserTab, state: PageState, step: Step) -> Bool {
     :include(supplier) => tab.count(supplier_tick(supplier)) > 0
     :chase(is_ending) => not state.to_chase(is_ending).is_empty()
     :close_impact => not state.picked.is_empty()
+    :undo => not state.undoable.is_empty()
     else => true
   }
 }
@@ -52,6 +53,8 @@ fn perform(tab: BrowserTab, state: PageState, step: Step) {
     :find_plan => tab.click("Find the cheapest plan")
     :clear_plan => tab.click("Clear the plan")
     :switch_plan => tab.click("Apply the plan")
+    :undo => tab.click("Undo")
+    :reload => tab.reload()
   }
 }
 

@@ -4,7 +4,9 @@ import ../data/fleet { models }
 import ../driving/reading { offer_tick, order_rows, plan_rows, plan_totals }
 import ../reference/calculation { in_euros, region }
 import ../reference/page_state { PageState }
-import ../reference/sourcing { after_click, built_with, needs, net_saving, open_numbers, ordered, parts_bill, terms }
+import ../reference/sourcing {
+  after_click, built_with, needs, net_saving, open_numbers, ordered, parts_bill, terms,
+}
 import ../rules/parts { Model }
 import ../wording { euros, in_a_list, points, signed }
 import ./declaration_panels { status }
@@ -13,6 +15,7 @@ pub fn expect_plan(tab: BrowserTab, state: PageState) {
   world = state.world()
   expect tab.is_checked("Apply the plan") == state.is_applied
   expect tab.is_visible("The sourcing plan is applied.") == state.is_applied
+  expect tab.is_disabled("Undo") == state.undoable.is_empty()
 
   listed = models
     .filter(model => not state.offers_of(model).is_empty())

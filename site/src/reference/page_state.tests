@@ -8,7 +8,10 @@ import ./calculation { World, is_covered, months_after, region, world_in }
 import ./currency_moves { is_plainly_exposed, tipping }
 import ./sourcing { built_with }
 
-// The defaults are how the page opens.
+// The plan and its switch, just before a change.
+pub data Earlier { plan: Map<Text, List<Int>>, is_applied: Bool }
+
+// The defaults are how the page opens. `undoable` has the changes that this tab can take back.
 pub data PageState {
   month: Int = 23,
   threshold: Int = 75,
@@ -22,6 +25,7 @@ pub data PageState {
   plan: Map<Text, List<Int>> = Map(),
   is_applied: Bool = false,
   cushion: Int = 0,
+  undoable: List<Earlier> = [],
 }
 
 pub fn PageState.is_supposing(self) -> Bool {
@@ -33,6 +37,10 @@ pub fn PageState.world(self) -> World { @world_in(@month) }
 pub fn PageState.world_in(self, month: Int) -> World { world_in(month, @shifts, @threshold) }
 
 pub fn PageState.offers_of(self, model: Model) -> List<Int> { @plan.get(model.name) else [] }
+
+pub fn PageState.has_same_plan(self, other: PageState) -> Bool {
+  models.all(model => @offers_of(model) == other.offers_of(model))
+}
 
 pub fn PageState.planned(self, model: Model) -> Model { built_with(model, @offers_of(model)) }
 

@@ -1,7 +1,7 @@
 // What an analyst can do on the page, and what each step does to the plain record.
 import ../data/fleet { models }
 import ../rules/money { Currency }
-import ./page_state { PageState }
+import ./page_state { Earlier, PageState }
 import ./sourcing { after_click, best_choice }
 
 pub type Step =
@@ -22,8 +22,11 @@ pub type Step =
   | find_plan
   | clear_plan
   | switch_plan
+  | undo
+  | reload
 
 pub fn record(edit state: PageState, step: Step) {
+  before = copy state
   match step {
     :month(month) => state.month = month
     :threshold(threshold) => state.threshold = threshold
@@ -62,7 +65,23 @@ pub fn record(edit state: PageState, step: Step) {
       state.is_applied = false
     }
     :switch_plan => state.is_applied = not state.is_applied
+    :undo => {
+      earlier = state.undoable.pop() else panic("Undo is disabled")
+      state.plan = earlier.plan
+      state.is_applied = earlier.is_applied
+    }
+    :reload => state = PageState { plan: before.plan }
   }
+
+  if step is not :undo and not state.has_same_plan(before) {
+    state.undoable.push(Earlier { plan: before.plan, is_applied: before.is_applied })
+  }
+}
+
+// What a tab makes of another's step.
+pub fn hear(edit state: PageState, other: PageState) {
+  if not state.has_same_plan(other) { state.undoable = [] }
+  state.plan = other.plan
 }
 
 fn toggled(filter: Text?, label: Text) -> Text? {
