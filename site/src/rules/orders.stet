@@ -4,7 +4,7 @@ import ./content { is_duty_free, qualifies }
 import ./duty { duty_on, monthly_duty }
 import ./ledger { lines_of }
 import ./money { Euros, Value, one_euro, to_euros }
-import ./offers { Offer, planned }
+import ./offers { Offer }
 import ./parts { parts_in }
 import ./plan { Entry }
 
@@ -16,21 +16,17 @@ pub data Order { offer: Offer, takers: List<Taker>, cost: Euros, stake: Euros }
 // Whether a car takes an offer, qualifies as planned, and would fail with just its other offers.
 spec fn needs(entry: Entry, offer: Offer, under: Conditions) -> Bool {
   entry.choice.offers.has(offer)
-    and is_duty_free(planned(entry.model, entry.choice), under)
-    and not is_duty_free(planned(entry.model, entry.choice.toggled(offer)), under)
-}
-
-spec fn planned_duty(entry: Entry, under: Conditions) -> Int {
-  duty_on(planned(entry.model, entry.choice), under)
+    and is_duty_free(entry.car(), under)
+    and not is_duty_free(entry.car_without(offer), under)
 }
 
 spec fn riding_on(entries: [Entry], offer: Offer, under: Conditions) -> Int {
-  entries.sum(entry => if needs(entry, offer, under) { planned_duty(entry, under) } else { 0 })
+  entries.sum(entry => if needs(entry, offer, under) { duty_on(entry.car(), under) } else { 0 })
 }
 
 // What a month's planned cars spend on an offer's part, wherever it's in another's place.
 spec fn spent(entry: Entry, offer: Offer, under: Conditions) -> Int {
-  planned(entry.model, entry.choice).components.flat_map(item => parts_in(item)).sum(part => {
+  entry.car().components.flat_map(item => parts_in(item)).sum(part => {
     if part.name == offer.part and part.in_place_of is not none {
       part.price * under.rates[Int(part.currency)] * entry.model.cars_a_month
     } else {
@@ -89,7 +85,7 @@ fn order_for(entries: [Entry], offer: Offer, under: Conditions) -> Order {
 fn new_parts(entry: Entry, offer: Offer, under: Conditions) -> Value {
   claim result == spent(entry, offer, under)
 
-  lines_of(planned(entry.model, entry.choice), under)
+  lines_of(entry.car(), under)
     .filter(line => line.part.name == offer.part and line.part.in_place_of is not none)
     .sum(line => line.cost * line.cars)
 }
@@ -98,23 +94,19 @@ fn new_parts(entry: Entry, offer: Offer, under: Conditions) -> Value {
 // car that needs several of them is counted once.
 pub fn stake_on(entries: [Entry], offers: [Offer], under: Conditions) -> Euros {
   claim result == entries.sum(entry => {
-    if any offer in offers { needs(entry, offer, under) } { planned_duty(entry, under) } else { 0 }
+    if any offer in offers { needs(entry, offer, under) } { duty_on(entry.car(), under) } else { 0 }
   })
 
   // It's never less than one offer's stake, or more than all the duty that the planned cars avoid.
   claim every offer in offers { riding_on(entries, offer, under) <= result }
   claim result <= entries.sum(entry => {
-    if is_duty_free(planned(entry.model, entry.choice), under) {
-      planned_duty(entry, under)
-    } else {
-      0
-    }
+    if is_duty_free(entry.car(), under) { duty_on(entry.car(), under) } else { 0 }
   })
 
   var stake = 0
   for entry in entries {
     if offers.any(offer => rides_on(entry, offer, under)) {
-      stake += monthly_duty(planned(entry.model, entry.choice), under)
+      stake += monthly_duty(entry.car(), under)
     }
   }
 
@@ -125,6 +117,6 @@ fn rides_on(entry: Entry, offer: Offer, under: Conditions) -> Bool {
   claim result == needs(entry, offer, under)
 
   entry.choice.offers.has(offer)
-    and qualifies(planned(entry.model, entry.choice), under)
-    and not qualifies(planned(entry.model, entry.choice.toggled(offer)), under)
+    and qualifies(entry.car(), under)
+    and not qualifies(entry.car_without(offer), under)
 }

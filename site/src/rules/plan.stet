@@ -22,6 +22,21 @@ pub fn Plan.is_same_as(self, other: Plan) -> Bool {
 // A model as it is on record, and the offers that the plan has for it.
 pub data Entry { model: Model, choice: Choice }
 
+// The claims about orders use these two, as the code does, so each has a claim of its own.
+pub fn Entry.car(self) -> Model {
+  claim @choice.makes(@model, result)
+
+  planned(@model, @choice)
+}
+
+// The planned car, if this one of its offers were dropped.
+pub fn Entry.car_without(self, offer: Offer) -> Model {
+  require @choice.offers.has(offer)
+  claim @choice.toggled(offer).makes(@model, result)
+
+  planned(@model, @choice.toggled(offer))
+}
+
 pub fn open_to(model: Model, offers: [Offer]) -> List<Offer> {
   offers.filter(offer => offer.is_open_to(model))
 }

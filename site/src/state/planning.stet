@@ -23,10 +23,14 @@ pub live can_undo = not @history.earlier.is_empty()
 
 fn catch_up() { @history.catch_up(@saved.value) }
 
+// The cars on show, which follow the switch.
 pub live cars = @saved.value.cars(models, all_offers, @is_applied)
 
 pub live entries =
   models.map(model => Entry { model, choice: @saved.value.choice_for(model, all_offers) })
+
+// Every model as planned, with or without an offer, and whatever the switch.
+pub live planned_cars = @entries.map(entry => entry.car())
 
 pub fn entry_for(name: Str) -> Entry {
   @entries.first_where(entry => entry.model.name == name) else panic("every model has an entry")

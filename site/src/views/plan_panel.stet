@@ -2,7 +2,6 @@
 import fields
 import extra/data_table { column }
 import ../rules/content { margin_of }
-import ../rules/offers { planned }
 import ../rules/outlay { Appraisal, appraise }
 import ../rules/plan { Entry }
 import ../rules/search { Cushion, is_under, max_cushion }
@@ -103,11 +102,8 @@ view Totals(rows: List<Row>) {
   </dl>
 }
 
-// A model with no offer has no row, but it can be under the cushion or exposed too.
-live planned_cars = planning.entries.map(entry => planned(entry.model, entry.choice))
-
 view UnderCushion(cushion: Cushion) {
-  live short = @planned_cars
+  live short = planning.planned_cars
     .filter(car => is_under(cushion, car, outlook.under))
     .map(car => "{car.name} ({points(margin_of(car, outlook.under))})")
 
@@ -122,7 +118,7 @@ view UnderCushion(cushion: Cushion) {
 }
 
 view ExposedAsPlanned() {
-  live names = @planned_cars.filter(car => is_exposed_now(car)).map(car => car.name)
+  live names = planning.planned_cars.filter(car => is_exposed_now(car)).map(car => car.name)
 
   <p class="exposure" class.on_edge={not @names.is_empty()} class.clear={@names.is_empty()}>
     if @names.is_empty() {
