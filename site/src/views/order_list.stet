@@ -10,9 +10,11 @@ import ../wording { euros }
 import ./plan_figures { OfferName, OfferStanding }
 import ./standing
 
-// `place` is the order's in the list. The row after the last order is for them all.
-pub data Row { place: Int, cost: Int, stake: Int }
-pub Row is fields.Fields
+pub type Subject = one(Order) | all
+
+// The table only has to read the two sums.
+pub data Row { subject: Subject = :all, cost: Int, stake: Int }
+pub Row is fields.Fields { skip subject }
 
 const columns = [
   column("offer", "Offer", cell_class: "wrap", has_data: false),
@@ -22,26 +24,27 @@ const columns = [
   column("stake", "Duty at stake", sortable: false),
 ]
 
-// The stakes can't be added up, since a car can need several offers.
-fn rows_for(orders: [Order]) -> List<Row> {
-  var rows = List<Row>()
-  for place, order in orders {
-    rows.push(Row { place, cost: order.cost, stake: order.stake })
-  }
+fn row_for(order: Order) -> Row {
+  Row { subject: :one(order), cost: order.cost, stake: order.stake }
+}
 
-  rows.push(Row {
-    place: orders.size,
+// The stakes can't be added up, since a car can need several offers.
+fn row_for_all(orders: [Order]) -> Row {
+  Row {
+    subject: :all,
     cost: orders.sum(order => order.cost),
     stake: stake_on(planning.entries, all_offers, outlook.under),
-  })
+  }
+}
 
-  rows
+fn id_of(row: Row) -> Text {
+  if row.subject is :one(order) { "{order.offer.number}" } else { "all" }
 }
 
 pub view OrderList() {
   live orders = orders_in(planning.entries, all_offers, outlook.under)
-  live rows = rows_for(@orders)
-  live table = data_table.table(@rows, row => "{row.place}", columns)
+  live rows = @orders.map(row_for) + [row_for_all(@orders)]
+  live table = data_table.table(@rows, id_of, columns)
 
   <section class="order-list">
     <h3 class="subheading">
@@ -53,23 +56,18 @@ pub view OrderList() {
     </h3>
     <data_table.Table table={@table} label="By offer" class="orders tiled">
       view cell(row, field) {
-        if field == "cost" {
-          {euros(row.cost)}
-        } else if field == "stake" {
-          <span class.some={row.stake > 0}>{euros(row.stake)}</span>
-        } else if @orders.get(row.place) is some(order) {
-          <Words order={order} field={field}/>
-        } else if field == "offer" {
-          <strong>"All offers"</strong>
-        } else if field == "takers" {
-          <span class="muted">"Each car's duty is counted once."</span>
+        match (field, row.subject) {
+          ("cost", _) => "{euros(row.cost)}"
+          ("stake", _) => <span class.some={row.stake > 0}>{euros(row.stake)}</span>
+          (_, :one(order)) => <OrderWords order={order} field={field}/>
+          (_, :all) => <AllOffersWords field={field}/>
         }
       }
     </data_table.Table>
   </section>
 }
 
-view Words(order: Order, field: Str) {
+view OrderWords(order: Order, field: Str) {
   match field {
     "offer" => <OfferName offer={order.offer}/>
     "standing" => {
@@ -79,6 +77,14 @@ view Words(order: Order, field: Str) {
       }
     }
     else => <Takers takers={order.takers}/>
+  }
+}
+
+view AllOffersWords(field: Str) {
+  match field {
+    "offer" => <strong>"All offers"</strong>
+    "takers" => <span class="muted">"Each car's duty is counted once."</span>
+    else => {}
   }
 }
 
