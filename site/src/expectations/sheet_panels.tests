@@ -17,10 +17,10 @@ pub fn expect_sheet(tab: BrowserTab, state: PageState, model: Model) {
   expect_foreign_parts(tab, state.world(), model)
   expect_model_currencies(tab, state, model)
 
-  history = List.filled_by(months.size, month => state.world_in(month).margin(model))
-  expect_columns(tab, ".margin-timeline", state, month => points(history[month]))
+  margins = List.filled_by(months.size, month => state.world_in(month).margin(model))
+  expect_columns(tab, ".margin-timeline", state, month => points(margins[month]))
   expect tab.texts(css(".margin-timeline small"))
-    == ["Between {points(history.sorted()[0])} and {points(history.sorted()[months.size - 1])}"]
+    == ["Between {points(margins.sorted()[0])} and {points(margins.sorted()[months.size - 1])}"]
 }
 
 fn expect_heading(tab: BrowserTab, state: PageState, model: Model) {

@@ -6,17 +6,18 @@ import ./parts { Model }
 import ./search { Cushion, cheapest }
 
 // A model's name and an offer's number.
-pub data Pick { model: Text, offer: Int }
-pub Pick is Json
+pub data TakenOffer { model: Text, offer: Int }
+pub TakenOffer is Json
 
-pub data Plan { picks: List<Pick> = [] }
-pub Plan is Json
+// It's saved as JSON, where the list has to keep the name "picks" for earlier plans to open.
+pub data Plan { taken: List<TakenOffer> = [] }
+pub Plan is Json { taken as "picks" }
 
-// The order of the picks depends on how a plan was made, and means nothing.
+// The order of the offers depends on how a plan was made, and means nothing.
 pub fn Plan.is_same_as(self, other: Plan) -> Bool {
-  claim result == every pick: Pick { @picks.has(pick) == other.picks.has(pick) }
+  claim result == every it: TakenOffer { @taken.has(it) == other.taken.has(it) }
 
-  @picks.all(pick => other.picks.has(pick)) and other.picks.all(pick => @picks.has(pick))
+  @taken.all(it => other.taken.has(it)) and other.taken.all(it => @taken.has(it))
 }
 
 // A model as it is on record, and the offers that the plan has for it.
@@ -42,16 +43,18 @@ pub fn open_to(model: Model, offers: [Offer]) -> List<Offer> {
 }
 
 pub fn Plan.choice_for(self, model: Model, offers: [Offer]) -> Choice {
-  // Whatever the picks say, a model takes only offers that are open to it.
+  // Whatever the plan says, a model takes only offers that are open to it.
   claim every offer in result.offers {
     offers.has(offer)
       and offer.is_open_to(model)
-      and @picks.has(Pick { model: model.name, offer: offer.number })
+      and @taken.has(TakenOffer { model: model.name, offer: offer.number })
   }
 
   var choice = Choice()
   for offer in open_to(model, offers) {
-    if @picks.has(Pick { model: model.name, offer: offer.number }) { choice = choice.taking(offer) }
+    if @taken.has(TakenOffer { model: model.name, offer: offer.number }) {
+      choice = choice.taking(offer)
+    }
   }
 
   choice
@@ -59,7 +62,7 @@ pub fn Plan.choice_for(self, model: Model, offers: [Offer]) -> Choice {
 
 // The cars that the page's figures are for.
 pub fn Plan.cars(self, models: [Model], offers: [Offer], is_applied: Bool) -> List<Model> {
-  claim if not is_applied or @picks.is_empty() { identical(result, models) }
+  claim if not is_applied or @taken.is_empty() { identical(result, models) }
   claim result.size == models.size
   claim every at in 0..models.size {
     if is_applied {
@@ -72,7 +75,7 @@ pub fn Plan.cars(self, models: [Model], offers: [Offer], is_applied: Bool) -> Li
   for model in models {
     choice = @choice_for(model, offers)
     prove if choice.offers.size > 0 {
-      @picks.has(Pick { model: model.name, offer: choice.offers[0].number })
+      @taken.has(TakenOffer { model: model.name, offer: choice.offers[0].number })
     }
 
     cars.push(planned(model, choice))
@@ -82,8 +85,8 @@ pub fn Plan.cars(self, models: [Model], offers: [Offer], is_applied: Bool) -> Li
 }
 
 fn Plan.set(edit self, model: Model, choice: Choice) {
-  @picks.retain(pick => pick.model != model.name)
-  @picks.append(choice.offers.map(offer => Pick { model: model.name, offer: offer.number }))
+  @taken.retain(it => it.model != model.name)
+  @taken.append(choice.offers.map(offer => TakenOffer { model: model.name, offer: offer.number }))
 }
 
 pub fn Plan.toggle(edit self, model: Model, offers: [Offer], offer: Offer) {
@@ -105,14 +108,14 @@ pub fn cheapest_plan(
   plan
 }
 
-// The picks are read one at a time, so that a bad one doesn't take the others with it.
+// The offers are read one at a time, so that a bad one doesn't take the others with it.
 pub fn read_plan(text: Str, models: [Model], offers: [Offer]) -> Plan? {
   unread = try json.try_decode<Unread>(text)
-  saved = Plan { picks: unread.picks.filter_map(pick => json.try_decode<Pick>(pick.text())) }
+  saved = Plan { taken: unread.taken.filter_map(it => json.try_decode<TakenOffer>(it.text())) }
   var plan = Plan {}
   for model in models { plan.set(model, saved.choice_for(model, offers)) }
   plan
 }
 
-data Unread { picks: List<json.RawJson> }
-Unread is Json
+data Unread { taken: List<json.RawJson> }
+Unread is Json { taken as "picks" }

@@ -12,9 +12,9 @@ pub var is_playing = false
 pub var what_if = WhatIf {}
 
 pub live is_supposing = @what_if != WhatIf {} or planning.is_applied
-pub live history = months.map(it => conditions_in(it, filings, @what_if))
+pub live monthly_conditions = months.map(it => conditions_in(it, filings, @what_if))
 pub live month = months[@month_index]
-pub live under = @history[@month_index]
+pub live under = @monthly_conditions[@month_index]
 pub live lineup = ranked(planning.cars, @under)
 
 pub fn show_month(index: Int) {

@@ -17,11 +17,11 @@ fn read_saved(text: Str) -> Plan? { read_plan(text, models, all_offers) }
 // This is never saved, so that nobody opens the page and takes a plan for fact.
 pub var is_applied = false
 
-var history = History()
+var undo_history = History()
 
-pub live can_undo = not @history.earlier.is_empty()
+pub live can_undo = not @undo_history.earlier.is_empty()
 
-fn catch_up() { @history.catch_up(@saved.value) }
+fn catch_up() { @undo_history.catch_up(@saved.value) }
 
 // The cars on show, which follow the switch.
 pub live cars = @saved.value.cars(models, all_offers, @is_applied)
@@ -45,7 +45,7 @@ fn change_plan(make_change: pure fn(edit Plan)) {
     (found, copy it)
   })
 
-  @history.record(Snapshot { plan: before, is_applied: @is_applied }, after)
+  @undo_history.record(Snapshot { plan: before, is_applied: @is_applied }, after)
 }
 
 pub fn toggle(model: Model, offer: Offer) {
@@ -66,14 +66,14 @@ pub fn clear() {
 
 pub fn undo() {
   // The closure is run again if another tab saves meanwhile, so it works on a copy.
-  so_far = copy @history
+  so_far = copy @undo_history
   (rest, was_applied) = @saved.change(it => {
     var left = copy so_far
     switch = left.undo(edit it)
     (left, switch)
   })
 
-  @history = rest
+  @undo_history = rest
   if was_applied is some(is_on) { @is_applied = is_on }
 }
 

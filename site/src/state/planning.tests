@@ -36,7 +36,7 @@ test "a saved plan that can't be read is dropped, and a new one can be made" {
   expect plan_offers(tab) == ["Wren 8"]
 }
 
-test "a saved pick that can't be read, or isn't an open offer, is dropped alone" {
+test "a saved offer that can't be read, or isn't an open offer, is dropped alone" {
   set_time_limit(2m)
   offers: List<Text> = [
     offer_text("Plover", 1), offer_text("Plover", 1), offer_text("Plover", 6),

@@ -12,7 +12,7 @@ import ../wording { month_name, points, short_euros, short_month }
 data Reading { value: Int, text: Text, tone: Verdict }
 
 pub view DutyTimeline() {
-  live readings = outlook.history.map(under => {
+  live readings = outlook.monthly_conditions.map(under => {
     owed = duty_owed(planning.cars, under)
     Reading { value: owed, text: short_euros(owed), tone: :failing }
   })
@@ -34,7 +34,7 @@ pub view DutyTimeline() {
 }
 
 pub view MarginTimeline(model: Model) {
-  live readings = outlook.history.map(under => {
+  live readings = outlook.monthly_conditions.map(under => {
     margin = margin_of(model, under)
     Reading { value: margin, text: points(margin), tone: verdict_for(margin) }
   })
