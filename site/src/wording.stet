@@ -1,7 +1,7 @@
 // How the page writes its figures.
 import time { YearMonth }
 import ./rules/agreement { car_threshold }
-import ./rules/declarations { Status }
+import ./rules/declarations { Standing }
 import ./rules/money { Currency }
 import ./rules/scenario { WhatIf }
 
@@ -16,11 +16,12 @@ pub fn short_month(month: YearMonth) -> Text {
   "{month_names[month.month - 1].first_bytes(3)} {month.year}"
 }
 
-pub fn status_text(status: Status) -> Text {
-  match status {
-    :valid(until) => "Declaration valid through {short_month(until)}"
-    :expired(after) => "Declaration expired after {short_month(after)}"
-    :missing => "No declaration on file"
+pub fn standing_text(standing: Standing) -> Text {
+  match standing {
+    :in_region(:valid(until)) => "Declaration valid through {short_month(until)}"
+    :in_region(:expired(after)) => "Declaration expired after {short_month(after)}"
+    :in_region(:missing) => "No declaration on file"
+    :abroad => "Outside the region"
   }
 }
 

@@ -39,6 +39,11 @@ pub fn supplier_named(name: Str) -> Supplier {
     else panic("every part's supplier is in the table")
 }
 
+pub fn is_abroad(name: Str) -> Bool { not supplier_named(name).country.is_in_region }
+
+pub const regional_suppliers: List<Text> =
+  Supplier.all.map(supplier => Text(supplier.label)).filter(name => not is_abroad(name))
+
 // Calder Tyres has never filed one, and the suppliers outside the region can't.
 pub const filings: List<Declaration> = [
   filed(:rheinfeld, "2025-01", "2027-12"),

@@ -7,6 +7,9 @@ pub data Declaration { supplier: Text, first: YearMonth, last: YearMonth }
 
 pub type Status = valid(until: YearMonth) | expired(after: YearMonth) | missing
 
+// A supplier abroad can't file a declaration, so it has no status.
+pub type Standing = abroad | in_region(Status)
+
 fn Declaration.covers(self, month: YearMonth) -> Bool { @first <= month and month <= @last }
 
 // Whether it carries on a cover that runs through this month, with no month in between.

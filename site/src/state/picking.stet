@@ -1,5 +1,5 @@
 // The suppliers whose declarations the analyst is asking about.
-import ../data/suppliers { supplier_named }
+import ../data/suppliers { is_abroad }
 import ../rules/inquiry { Inquiry }
 import ../wording { who }
 import ./outlook
@@ -7,7 +7,7 @@ import ./outlook
 pub var picked = List<Text>()
 
 // A supplier abroad can't declare, so it's never supposed to.
-live in_region = @picked.filter(name => supplier_named(name).country.is_in_region)
+live in_region = @picked.filter(name => not is_abroad(name))
 
 pub live asked = Inquiry(outlook.under, @in_region)
 pub live is_withdrawing = @asked.is_withdrawing

@@ -13,9 +13,9 @@ import ../state/brushing
 import ../state/inspecting
 import ../state/outlook
 import ../state/picking
-import ../wording { euros, points, short_euros, who }
+import ../state/standings
+import ../wording { euros, points, short_euros, standing_text, who }
 import ./spending { Stack, split_of }
-import ./standing { Standing }
 
 live turned = picking.asked.turned(outlook.lineup)
 live shaken = picking.asked.shaken(outlook.lineup)
@@ -52,7 +52,7 @@ view Heading() {
       country = supplier_named(name).country
       <p class="who">
         if picking.picked.size > 1 { "{name} · " } else { "{country.label} · " }
-        <Standing supplier={name}/>
+        {standing_text(standings.of(name))}
       </p>
     }
   </header>

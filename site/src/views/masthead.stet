@@ -4,8 +4,8 @@ import ../rules/duty { duty_at_stake, duty_owed }
 import ../rules/ranking { edge_points, verdict_for }
 import ../state/outlook
 import ../state/planning
+import ../state/standings
 import ../wording { short_euros, what_if_text }
-import ./standing
 import ./timeline { DutyTimeline }
 
 pub view Masthead() {
@@ -61,8 +61,8 @@ view Figures() {
     </div>
     <div class="failing">
       <dt>"Duty at stake"</dt>
-      <dd>{short_euros(duty_at_stake(outlook.lineup, outlook.under, standing.ending_soon))}</dd>
-      <dd>"{standing.ending_soon.size.with_noun("declaration ends", "declarations end")} soon"</dd>
+      <dd>{short_euros(duty_at_stake(outlook.lineup, outlook.under, standings.ending_soon))}</dd>
+      <dd>"{standings.ending_soon.size.with_noun("declaration ends", "declarations end")} soon"</dd>
     </div>
   </dl>
 }

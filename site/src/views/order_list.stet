@@ -6,9 +6,9 @@ import ../data/offer_table { all_offers }
 import ../rules/orders { Order, Taker, orders_in, stake_on }
 import ../state/outlook
 import ../state/planning
+import ../state/standings
 import ../wording { euros }
 import ./plan_figures { OfferName, OfferStanding }
-import ./standing
 
 pub type Subject = one(Order) | all
 
@@ -72,7 +72,7 @@ view OrderWords(order: Order, field: Str) {
     "offer" => <OfferName offer={order.offer}/>
     "standing" => {
       <OfferStanding offer={order.offer}/>
-      if standing.ending_soon.has(order.offer.supplier) {
+      if standings.ending_soon.has(order.offer.supplier) {
         " " <span class="badge warning">"Ending"</span>
       }
     }

@@ -2,8 +2,8 @@
 import ../rules/offers { Offer }
 import ../rules/ranking { verdict_for }
 import ../state/outlook
-import ../wording { euros, points }
-import ./standing { Standing }
+import ../state/standings
+import ../wording { euros, points, standing_text }
 
 pub view OfferName(offer: Offer) {
   <span><strong>"{offer.number}. {offer.part}"</strong> " from {offer.supplier}"</span>
@@ -11,7 +11,7 @@ pub view OfferName(offer: Offer) {
 
 pub view OfferStanding(offer: Offer) {
   <span class="standing" class.lacking={not outlook.under.declared.has(offer.supplier)}>
-    <Standing supplier={offer.supplier}/>
+    {standing_text(standings.of(offer.supplier))}
   </span>
 }
 

@@ -1,15 +1,14 @@
 // The supplier chart. It's a table too, so that it can be sorted and searched.
 import fields
 import extra/data_table { Query, column }
-import ../data/suppliers { filings, supplier_named }
 import ../rules/breakdown { Bar }
-import ../rules/declarations { status_of }
 import ../rules/duty { duty_at_stake }
 import ../rules/money { to_euros }
 import ../state/brushing
 import ../state/filtering
 import ../state/outlook
 import ../state/picking
+import ../state/standings
 import ../wording { short_euros }
 import ./spending { NothingToShow, Stack, split_of }
 
@@ -124,14 +123,12 @@ view Name(name: Str, tip: Str) {
 
 // A supplier with no declaration has none to lose, so this cell says why, for both stakes.
 view FleetStake(row: Row) {
-  live is_abroad = not supplier_named(row.name).country.is_in_region
-
   <span class="stake">
-    match status_of(filings, row.name, outlook.month.date) {
-      :valid(_) => <Amount euros={row.fleet}/>
-      :expired(_) => <span class="lapsed">"Expired"</span>
-      :missing if @is_abroad => "Abroad"
-      :missing => <span class="lapsed">"Not filed"</span>
+    match standings.of(row.name) {
+      :in_region(:valid(_)) => <Amount euros={row.fleet}/>
+      :in_region(:expired(_)) => <span class="lapsed">"Expired"</span>
+      :in_region(:missing) => <span class="lapsed">"Not filed"</span>
+      :abroad => "Abroad"
     }
   </span>
 }

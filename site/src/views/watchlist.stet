@@ -1,13 +1,9 @@
 // The declarations that need chasing: those that are about to end, and those that are missing.
-import ../data/suppliers { filings }
-import ../rules/declarations { status_of }
 import ../rules/duty { duty_at_stake, duty_saved }
 import ../state/outlook
 import ../state/picking
-import ../wording { short_euros, status_text }
-import ./standing { months_ahead }
-
-live undeclared = standing.regional.filter(name => not outlook.under.declared.has(name))
+import ../state/standings
+import ../wording { short_euros, standing_text }
 
 pub view Watchlist() {
   <section class="panel watchlist" aria-label="Declarations to chase">
@@ -18,11 +14,11 @@ pub view Watchlist() {
       </p>
     </header>
     <Group
-      title="Ending within {months_ahead} months"
-      names={standing.ending_soon}
+      title="Ending within {standings.months_ahead} months"
+      names={standings.ending_soon}
       is_ending={true}
     />
-    <Group title="Lapsed or never filed" names={@undeclared} is_ending={false}/>
+    <Group title="Lapsed or never filed" names={standings.undeclared} is_ending={false}/>
   </section>
 }
 
@@ -46,7 +42,7 @@ view Group(title: Str, names: List<Text>, is_ending: Bool) {
       <button class="plain entry" on.click={picking.pick_all([name])}>
         <span>
           <span class="label">{name}</span>
-          <small>{status_text(status_of(filings, name, outlook.month.date))}</small>
+          <small>{standing_text(standings.of(name))}</small>
         </span>
         <span class="worth">{worth([name])}</span>
       </button>
