@@ -6,12 +6,12 @@ limits site
 
   // The rules, the data and the conditions can't read the brush or the filters, and nor can the
   // masthead, the timelines, the watchlist, the sourcing plan or a model's sheet.
-  only site/src/state/filtering, site/src/views/brush, site/src/views/currencies, site/src/views/impact_panel, site/src/views/margins, site/src/views/spending, site/src/views/supplier_chart may use site/src/state/brushing.stet
-  only site/src/views/spending, site/src/views/supplier_chart may use site/src/state/filtering.stet
+  only site/src/state/filtering, site/src/views/brush, site/src/views/currencies, site/src/views/impact_panel, site/src/views/key, site/src/views/margins, site/src/views/nothing_to_show, site/src/views/supplier_chart may use site/src/state/brushing.stet
+  only site/src/views/key, site/src/views/spending, site/src/views/supplier_chart may use site/src/state/filtering.stet
 
   // Those lines only limit direct use, so the views that they list mustn't be called from there either.
-  only site/src/app may use site/src/views/currencies.stet, site/src/views/impact_panel.stet, site/src/views/margins.stet, site/src/views/supplier_chart.stet
-  only site/src/app, site/src/views/impact_panel, site/src/views/supplier_chart may use site/src/views/spending.stet
+  only site/src/app may use site/src/views/currencies.stet, site/src/views/impact_panel.stet, site/src/views/key.stet, site/src/views/margins.stet, site/src/views/spending.stet, site/src/views/supplier_chart.stet
+  only site/src/views/spending, site/src/views/supplier_chart may use site/src/views/nothing_to_show.stet
   only site/src/views/margins may use site/src/views/brush.stet
 
   // Any module may read the conditions, but only these three may change them, even by a new function.

@@ -4,12 +4,13 @@ import ./state/picking
 import ./state/planning
 import ./views/currencies { Currencies }
 import ./views/impact_panel { ImpactPanel }
+import ./views/key { Key }
 import ./views/margins { Margins }
 import ./views/masthead { Masthead }
 import ./views/model_sheet { ModelSheet }
 import ./views/offer_list { OfferList }
 import ./views/plan_panel { PlanPanel }
-import ./views/spending { Key, Spending }
+import ./views/spending { Spending }
 import ./views/supplier_chart { SupplierChart }
 import ./views/terms { Terms }
 import ./views/timeline { DutyTimeline, MarginTimeline }

@@ -15,7 +15,7 @@ import ../state/outlook
 import ../state/picking
 import ../state/standings
 import ../wording { euros, points, short_euros, standing_text, who }
-import ./spending { Stack, split_of }
+import ./stack_bar { Stack, longest_of, split_of }
 
 live turned = picking.asked.turned(outlook.lineup)
 live shaken = picking.asked.shaken(outlook.lineup)
@@ -62,7 +62,7 @@ view Heading() {
 view Imports() {
   live lines = outlook.lineup.flat_map(model => lines_of(model, outlook.under))
   live supplied = bars(@lines.filter(line => picking.picked.has(line.part.supplier)), :component)
-  live longest = @supplied.map(bar => bar.total()).max() else 1
+  live longest = longest_of(@supplied)
 
   <p class="total">
     "Nothing is at stake. No declaration can make a part regional if it's made outside the region."

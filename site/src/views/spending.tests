@@ -1,5 +1,6 @@
 import test_tabs { BrowserTab, css, open_tab, role, wait }
 import ../driving/reading { headline_figures, margins, rows, style }
+import ../rules/ledger { Origin }
 
 with test_tabs
 

@@ -10,7 +10,8 @@ import ../state/outlook
 import ../state/picking
 import ../state/standings
 import ../wording { short_euros }
-import ./spending { NothingToShow, Stack, split_of }
+import ./nothing_to_show { NothingToShow }
+import ./stack_bar { Stack, longest_of, split_of }
 
 pub data Row { name: Text, spend: Int, brushed: Int, fleet: Int, amounts: [Int; 4] }
 pub Row is fields.Fields
@@ -36,7 +37,7 @@ fn row_for(bar: Bar) -> Row {
 pub view SupplierChart() {
   var query = Query { page_size: 100 }
   live bars = filtering.chart(:supplier)
-  live longest = @bars.map(bar => bar.total()).max() else 1
+  live longest = longest_of(@bars)
   live rows =
     @bars.map(bar => row_for(bar)).sorted_by(row => (-row.brushed, -row.fleet, -row.spend))
   live table = data_table.table(
