@@ -13,11 +13,11 @@ import ../wording { short_euros }
 import ./nothing_to_show { NothingToShow }
 import ./stack_bar { Stack, longest_of, split_of }
 
-pub data Row { name: Text, spend: Int, brushed: Int, fleet: Int, amounts: [Int; 4] }
+pub data Row { bar: Bar, spend: Int, brushed: Int, fleet: Int }
 pub Row is fields.Fields
 
 const columns = [
-  column("name", "Supplier"),
+  column("bar.label", "Supplier"),
   column("spend", "Spend", searchable: false),
   column("brushed", "Brushed stake", searchable: false),
   column("fleet", "Fleet stake", searchable: false),
@@ -26,11 +26,10 @@ const columns = [
 // The filters choose the rows and their spending, but what's at stake is judged on whole cars.
 fn row_for(bar: Bar) -> Row {
   Row {
-    name: bar.label,
+    bar,
     spend: to_euros(bar.total()),
     brushed: duty_at_stake(brushing.brushed, outlook.under, [bar.label]),
     fleet: duty_at_stake(outlook.lineup, outlook.under, [bar.label]),
-    amounts: bar.amounts,
   }
 }
 
@@ -42,7 +41,7 @@ pub view SupplierChart() {
     @bars.map(bar => row_for(bar)).sorted_by(row => (-row.brushed, -row.fleet, -row.spend))
   live table = data_table.table(
     @rows,
-    row => row.name,
+    row => row.bar.label,
     columns,
     @query,
     default_sort: "-brushed",
@@ -67,21 +66,20 @@ pub view SupplierChart() {
         class="scroller"
       >
         view cell(row, field) {
-          bar = Bar { label: row.name, amounts: row.amounts }
           match field {
-            "name" => <Name name={row.name} tip={split_of(bar)}/>
+            "bar.label" => <Name name={row.bar.label} tip={split_of(row.bar)}/>
             "spend" => <span class="spend">
-              <Stack bar={bar} longest={@longest}/>
+              <Stack bar={row.bar} longest={@longest}/>
               <span class="total">{short_euros(row.spend)}</span>
             </span>
             "brushed" => <span class="stake">
-              if outlook.under.declared.has(row.name) { <Amount euros={row.brushed}/> }
+              if outlook.under.declared.has(row.bar.label) { <Amount euros={row.brushed}/> }
             </span>
             else => <FleetStake row={row}/>
           }
         }
       </data_table.Table>
-      <Together names={@table.matching_rows().map(row => row.name)}/>
+      <Together names={@table.matching_rows().map(row => row.bar.label)}/>
     }
   </section>
 }
@@ -125,7 +123,7 @@ view Name(name: Str, tip: Str) {
 // A supplier with no declaration has none to lose, so this cell says why, for both stakes.
 view FleetStake(row: Row) {
   <span class="stake">
-    match standings.of(row.name) {
+    match standings.of(row.bar.label) {
       :in_region(:valid(_)) => <Amount euros={row.fleet}/>
       :in_region(:expired(_)) => <span class="lapsed">"Expired"</span>
       :in_region(:missing) => <span class="lapsed">"Not filed"</span>
