@@ -12,6 +12,8 @@ pub const small_move = 5
 
 // `shifts` has the sliders' places. Values are in euros, so the euro itself never moves.
 pub fn is_exposed(model: Model, under: Conditions, month: Month, shifts: [Shift; 9]) -> Bool {
+  // The 2 and the 5 are the owner's. They're written out to pin `edge_points` and `small_move`, so
+  // that a change to either fails the proof.
   claim result
     == (share_of(model.components, under) >= (under.threshold + 2) * 100
       and any currency: Currency {

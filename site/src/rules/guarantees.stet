@@ -1,13 +1,18 @@
 // What must never happen to an analyst, proved for every tree of parts and every set of rates.
+// inquiry.stet and history.stet each end with two more, about picked suppliers and about Undo.
 import ./band { Band }
 import ./conditions { Conditions }
-import ./content { content_of, is_duty_free, margin_of, qualifies, regional_value_of, value_of }
+import ./content { content_of, is_duty_free, margin_of, qualifies, regional_value_of }
 import ./declarations { Declaration }
-import ./duty { bill, duty_at_stake, duty_on, duty_owed, duty_saved, loss }
+import ./duty { duty_at_stake, duty_owed, duty_saved }
 import ./exchange { repriced }
 import ./exposure { is_exposed }
+import ./lemmas {
+  car_fares_no_better, equal_conditions_agree, fares_no_better, items_sum_their_parts,
+  loss_is_the_rise_in_duty, undeclared_item_counts_nothing,
+}
 import ./money { Currency }
-import ./parts { Item, Model, parts_in }
+import ./parts { Model, parts_in }
 import ./ranking { verdict_for }
 import ./scenario { Month, WhatIf, conditions_in }
 
@@ -84,12 +89,15 @@ pub proof fn unmarked_is_safe(
   require verdict_for(margin_of(model, under)) == :clear
   require not is_exposed(model, under, month, before.shifts)
   require moved != :euro and after.threshold == before.threshold
+
+  // This 5 is the owner's, and is written out so that a smaller `small_move` fails the proof.
   require every at in 0..9 {
     (after.shifts[at] - before.shifts[at]).abs() <= if at == Int(moved) { 5 } else { 0 }
   }
 
   claim is_duty_free(model, conditions_in(month, declarations, after))
 
+  // The check for exposure tried this very move, and the slider leads to the same conditions.
   spec tried = repriced(under, moved, month, after.shifts[Int(moved)])
   prove is_duty_free(model, tried)
   prove every at in 0..9 {
@@ -98,80 +106,5 @@ pub proof fn unmarked_is_safe(
     prove Int(Currency.all[at]) == at
   }
 
-  car_fares_no_better(model, tried, conditions_in(month, declarations, after))
-}
-
-// Whether two sets of conditions are the same, but for declarations that the first one lacks.
-pub spec fn has_no_more(fewer: Conditions, more: Conditions) -> Bool {
-  fewer.rates == more.rates and fewer.threshold == more.threshold and every name: Text {
-    if fewer.declared.has(name) { more.declared.has(name) }
-  }
-}
-
-pub proof fn loss_is_the_rise_in_duty(models: [Model], more: Conditions, fewer: Conditions) {
-  require has_no_more(fewer, more)
-  claim bill(models, more) + loss(models, more, fewer) == bill(models, fewer)
-  claim loss(models, more, fewer) >= 0
-
-  prove every model in models { fares_no_better(model, fewer, more) } by {
-    car_fares_no_better(model, fewer, more)
-  }
-}
-
-pub spec fn fares_no_better(model: Model, fewer: Conditions, more: Conditions) -> Bool {
-  0 <= duty_on(model, fewer) == duty_on(model, more)
-    and (is_duty_free(model, more) or not is_duty_free(model, fewer))
-}
-
-pub proof fn car_fares_no_better(model: Model, fewer: Conditions, more: Conditions) {
-  require has_no_more(fewer, more)
-  claim fares_no_better(model, fewer, more)
-
-  prove every item in model.components { is_no_better(item, fewer, more) } by {
-    fewer_declarations_count_less(item, fewer, more)
-  }
-}
-
-proof fn items_sum_their_parts(items: [Item], under: Conditions) {
-  spec parts = items.flat_map(item => parts_in(item))
-  claim items.sum(item => value_of(item, under))
-    == parts.sum(part => part.price * under.rates[Int(part.currency)])
-
-  if items.size > 0 {
-    if items[0] is :assembly(_, inner) { items_sum_their_parts(inner, under) }
-    items_sum_their_parts(items[1..], under)
-  }
-}
-
-spec fn is_no_better(item: Item, fewer: Conditions, more: Conditions) -> Bool {
-  value_of(item, fewer) == value_of(item, more)
-    and 0 <= regional_value_of(item, fewer) <= regional_value_of(item, more) <= value_of(item, more)
-}
-
-proof fn fewer_declarations_count_less(item: Item, fewer: Conditions, more: Conditions) {
-  require fewer.rates == more.rates
-  require every name: Text {
-    if fewer.declared.has(name) { more.declared.has(name) }
-  }
-
-  claim is_no_better(item, fewer, more)
-
-  if item is :assembly(_, items) {
-    prove every inner in items { is_no_better(inner, fewer, more) } by {
-      fewer_declarations_count_less(inner, fewer, more)
-    }
-  }
-}
-
-proof fn undeclared_item_counts_nothing(item: Item, under: Conditions) {
-  require every name: Text { not under.declared.has(name) }
-  claim regional_value_of(item, under) == 0 and value_of(item, under) >= 0
-
-  if item is :assembly(_, items) {
-    prove every inner in items {
-      regional_value_of(inner, under) == 0 and value_of(inner, under) >= 0
-    } by {
-      undeclared_item_counts_nothing(inner, under)
-    }
-  }
+  equal_conditions_agree(model, tried, conditions_in(month, declarations, after))
 }

@@ -2,8 +2,8 @@
 import ./conditions { Conditions }
 import ./content { content_of, is_duty_free, qualifies, regional_value_of }
 import ./duty { bill, duty_at_stake, duty_lost }
-import ./guarantees { car_fares_no_better, fares_no_better, has_no_more, loss_is_the_rise_in_duty }
 import ./impact { Fall, fallen_assemblies, fallen_cars, falls_in }
+import ./lemmas { car_fares_no_better, fares_no_better, has_no_more, loss_is_the_rise_in_duty }
 import ./parts { Model }
 
 // Winning a declaration is losing one in reverse, so both are worked out as a fall from the better

@@ -15,6 +15,8 @@ pub table Verdict | label: Str {
 // The margin is in hundredths of a point, as `margin_of` gives it.
 pub fn verdict_for(margin: Int) -> Verdict {
   claim (result == :failing) == (margin < 0)
+
+  // The owner's 2 points are written out to pin `edge_points`, so that a change fails the proof.
   claim (result == :clear) == (margin >= 200)
 
   if margin < 0 { :failing } else if margin < edge_points * 100 { :on_edge } else { :clear }
