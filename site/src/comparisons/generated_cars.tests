@@ -9,7 +9,7 @@ import ../rules/conditions { Conditions }
 import ../rules/content { margin_of }
 import ../rules/duty { duty_owed }
 import ../rules/exchange { effect_of }
-import ../rules/money { Currency, one_euro }
+import ../rules/money { Currency, currency_count, one_euro }
 import ../rules/parts { Item, Model, Part }
 
 // With few suppliers and small prices, shares often fall exactly on a threshold.
@@ -58,8 +58,8 @@ test "any car has the calculation's margin, duty, tree and currency effects" (
   components = shapes.map(it => item_of(it)) + [item_of(:part(:ash, :poland, :euro, 1))]
   model = Model { name: "Car", cars_a_month: 7, components }
   names = Set.of(declared.map(maker => Text(maker.name)))
-  under = Conditions { rates: [one_euro; 9], declared: names, threshold }
-  world = World { rates: List.filled(9, 1_000_000_000), declared: names, threshold }
+  under = Conditions { rates: [one_euro; currency_count], declared: names, threshold }
+  world = World { rates: List.filled(currency_count, 1_000_000_000), declared: names, threshold }
 
   expect margin_of(model, under) == world.margin(model)
   expect duty_owed([model], under) == world.bill([model])

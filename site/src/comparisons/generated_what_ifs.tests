@@ -9,7 +9,7 @@ import ../reference/currency_moves { is_plainly_exposed }
 import ../reference/sourcing { best_choice }
 import ../rules/exposure { is_exposed }
 import ../rules/plan { cheapest_plan }
-import ../rules/scenario { Shift, WhatIf, conditions_in }
+import ../rules/scenario { Shifts, WhatIf, conditions_in }
 import ../rules/search { Cushion }
 
 // These cover the whole of each slider, and the whole fleet.
@@ -20,7 +20,7 @@ type ModelIndex = Int where 0 <= it < 17
 test "the search finds the calculation's choice, in any month, what-if and cushion" (
   at: ModelIndex,
   month: MonthIndex,
-  shifts: [Shift; 9],
+  shifts: Shifts,
   threshold: Threshold,
   cushion: Cushion,
 ) {
@@ -33,7 +33,7 @@ test "the search finds the calculation's choice, in any month, what-if and cushi
 
 test "just the calculation's cars are exposed, in any month and what-if" (
   month: MonthIndex,
-  shifts: [Shift; 9],
+  shifts: Shifts,
   threshold: Threshold,
 ) {
   set_time_limit(3m)

@@ -2,6 +2,7 @@ import ../rules/breakdown { Facet, bars }
 import ../rules/content { qualifies }
 import ../rules/duty { duty_owed }
 import ../rules/ledger { lines_of }
+import ../rules/money { currency_count }
 import ../rules/parts { Part }
 import ../rules/scenario { WhatIf, conditions_in, max_shift }
 import ./rates { months }
@@ -15,8 +16,11 @@ test "every month has models on both sides of the threshold" {
 }
 
 test "the harshest what-if can be worked out without overflow" {
-  under =
-    conditions_in(months[each(0..24)], filings, WhatIf { threshold: 100, shifts: [max_shift; 9] })
+  under = conditions_in(months[each(0..24)], filings, WhatIf {
+    threshold: 100,
+    shifts: [max_shift; currency_count],
+  })
+
   expect duty_owed(models, under) > 0
 }
 
@@ -43,7 +47,8 @@ test "no two suppliers share a name" {
 test "no declaration ends before it begins" { expect filings.all(it => it.first <= it.last) }
 
 test "the longest bar that a chart can have is worked out without overflow" {
-  under = conditions_in(months[each(0..24)], filings, WhatIf { shifts: [max_shift; 9] })
+  under =
+    conditions_in(months[each(0..24)], filings, WhatIf { shifts: [max_shift; currency_count] })
   lines = models.flat_map(model => lines_of(model, under))
   expect bars(lines, each(Facet.supplier, :country, :component)).all(bar => bar.total() > 0)
 }

@@ -1,7 +1,7 @@
 // Made-up monthly exchange rates. rates.csv has the euros that one unit of each currency is worth.
 import time { YearMonth }
-import ../rules/money { Currency }
-import ../rules/scenario { Month, Quote }
+import ../rules/money { Currency, currency_count }
+import ../rules/scenario { Month, Quotes }
 
 type Cell = Decimal(7)
 
@@ -11,7 +11,7 @@ pub const months: List<Month> = sheet.utf8_lossy().lines()[1..].map(line => read
 
 fn read_month(line: Str) -> Month {
   cells = line.split(',').list()
-  var quotes: [Quote; 9] = [1; 9]
+  var quotes: Quotes = [1; currency_count]
   for currency in Currency.all {
     quote = Cell.read(cells[Int(currency) + 1]) else panic("each cell is a rate")
     quotes[Int(currency)] = quote.units

@@ -15,7 +15,7 @@ pub data Earlier { plan: Map<Text, List<Int>>, is_applied: Bool }
 pub data PageState {
   month: Int = 23,
   threshold: Int = 75,
-  shifts: [Int; 9] = [0; 9],
+  shifts: List<Int> = List.filled(Currency.all.size, 0),
   low: Int = -3,
   high: Int = 3,
   country: Text? = none,

@@ -1,8 +1,9 @@
 import time { YearMonth }
+import ./money { currency_count }
 import ./samples { car, declared_by, imported, part }
 
 fn month_at(quote: Int) -> Month {
-  Month { date: YearMonth { year: 2026, month: 1 }, quotes: [quote; 9] }
+  Month { date: YearMonth { year: 2026, month: 1 }, quotes: [quote; currency_count] }
 }
 
 fn mixed(name: Str, regional: Int, foreign: Int) -> Model {

@@ -5,13 +5,13 @@ import ./exchange { repriced }
 import ./money { Currency }
 import ./parts { Model }
 import ./ranking { verdict_for }
-import ./scenario { Month, Shift }
+import ./scenario { Month, Shift, Shifts }
 
 // A small move is at most this many whole percentages from a currency's slider.
 pub const small_move = 5
 
 // `shifts` has the sliders' places. Values are in euros, so the euro itself never moves.
-pub fn is_exposed(model: Model, under: Conditions, month: Month, shifts: [Shift; 9]) -> Bool {
+pub fn is_exposed(model: Model, under: Conditions, month: Month, shifts: Shifts) -> Bool {
   // The 2 and the 5 are the owner's. They're written out to pin `edge_points` and `small_move`, so
   // that a change to either fails the proof.
   claim result

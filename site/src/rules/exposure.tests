@@ -1,11 +1,15 @@
 import time { YearMonth }
+import ./money { currency_count }
 import ./parts { Item }
 import ./samples { car, declared_by, imported, part }
 
-const month = Month { date: YearMonth { year: 2026, month: 1 }, quotes: [10_000_000; 9] }
+const month = Month {
+  date: YearMonth { year: 2026, month: 1 },
+  quotes: [10_000_000; currency_count],
+}
 
 fn is_exposed_at(model: Model, yen: Shift) -> Bool {
-  var shifts: [Shift; 9] = [0; 9]
+  var shifts: Shifts = [0; currency_count]
   shifts[Int(Currency.yen)] = yen
   is_exposed(model, repriced(declared_by(["Ash"]), :yen, month, yen), month, shifts)
 }

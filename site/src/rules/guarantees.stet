@@ -11,7 +11,7 @@ import ./lemmas {
   car_fares_no_better, equal_conditions_agree, fares_no_better, items_sum_their_parts,
   loss_is_the_rise_in_duty, undeclared_item_counts_nothing,
 }
-import ./money { Currency }
+import ./money { Currency, currency_count }
 import ./parts { Model, parts_in }
 import ./ranking { verdict_for }
 import ./scenario { Month, WhatIf, conditions_in }
@@ -91,7 +91,7 @@ pub proof fn unmarked_is_safe(
   require moved != :euro and after.threshold == before.threshold
 
   // This 5 is the owner's, and is written out so that a smaller `small_move` fails the proof.
-  require every at in 0..9 {
+  require every at in 0..currency_count {
     (after.shifts[at] - before.shifts[at]).abs() <= if at == Int(moved) { 5 } else { 0 }
   }
 
@@ -100,7 +100,7 @@ pub proof fn unmarked_is_safe(
   // The check for exposure tried this very move, and the slider leads to the same conditions.
   spec tried = repriced(under, moved, month, after.shifts[Int(moved)])
   prove is_duty_free(model, tried)
-  prove every at in 0..9 {
+  prove every at in 0..currency_count {
     tried.rates[at] == conditions_in(month, declarations, after).rates[at]
   } by {
     prove Int(Currency.all[at]) == at

@@ -12,6 +12,8 @@ pub table Currency | code: Str | label: Str {
   dollar           | "USD"     | "Dollar"
 }
 
+pub const currency_count = Currency.all.size
+
 // Values are counted in billionths of a euro. A published rate has seven decimal places, and moving
 // it by a whole percentage adds two, so a price times a rate is always a whole number of these.
 pub const one_euro = 1_000_000_000
@@ -23,7 +25,7 @@ pub type Euros = Int where it >= 0
 pub type Rate = Int where 1 <= it <= 10 * one_euro
 
 // A rate for each currency, in the order of the table above.
-pub type Rates = [Rate; 9]
+pub type Rates = [Rate; currency_count]
 
 // Rounds to the nearest euro, with halves going up. It's for showing a value, and never for
 // judging.

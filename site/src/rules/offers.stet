@@ -2,7 +2,7 @@
 import ./agreement { Country }
 import ./money { Currency }
 import ./parts { Item, Model, Part, parts_in }
-import ./scenario { Quote }
+import ./scenario { Quotes }
 
 // The premium is in percent of the old price, and `quotes` are the rates that it's converted at.
 pub data Offer {
@@ -12,7 +12,7 @@ pub data Offer {
   made_in: Country,
   currency: Currency,
   premium: Int,
-  quotes: [Quote; 9],
+  quotes: Quotes,
 }
 
 fn Offer.fits(self, part: Part) -> Bool { part.name == @part and part.supplier != @supplier }

@@ -1,13 +1,13 @@
 // Small cars for the rules' tests, whose figures can be worked out in one's head.
 import ./agreement { Country }
 import ./conditions { Conditions }
-import ./money { Currency, one_euro }
+import ./money { Currency, currency_count, one_euro }
 import ./offers { Choice, Offer }
 import ./parts { Item, Model, Part, Price }
 
 // Every currency is worth a euro.
 pub fn declared_by(suppliers: [Text]) -> Conditions {
-  Conditions { rates: [one_euro; 9], declared: Set.of(suppliers), threshold: 70 }
+  Conditions { rates: [one_euro; currency_count], declared: Set.of(suppliers), threshold: 70 }
 }
 
 pub fn part(
@@ -49,7 +49,7 @@ pub fn offer_of(
     made_in,
     currency: :euro,
     premium,
-    quotes: [10_000_000; 9],
+    quotes: [10_000_000; currency_count],
   }
 }
 

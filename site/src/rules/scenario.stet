@@ -4,22 +4,27 @@ import time { YearMonth }
 import ./agreement { Percent, car_threshold }
 import ./conditions { Conditions }
 import ./declarations { Declaration, declared_in }
-import ./money { Rates }
+import ./money { Rates, currency_count }
 
 // A published rate, in ten-millionths of a euro.
 pub type Quote = Int where 1 <= it <= 50_000_000
 
-pub data Month { date: YearMonth, quotes: [Quote; 9] }
+// A quote for each currency, in the order of their table. `Shifts` is in that order too.
+pub type Quotes = [Quote; currency_count]
+
+pub data Month { date: YearMonth, quotes: Quotes }
 
 pub const max_shift = 20
 
 // How many percent stronger a currency is supposed to be than it was.
 pub type Shift = Int where -max_shift <= it <= max_shift
 
-pub data WhatIf { threshold: Percent = car_threshold, shifts: [Shift; 9] = [0; 9] }
+pub type Shifts = [Shift; currency_count]
+
+pub data WhatIf { threshold: Percent = car_threshold, shifts: Shifts = [0; currency_count] }
 
 pub fn conditions_in(month: Month, declarations: [Declaration], what_if: WhatIf) -> Conditions {
-  claim every at in 0..9 {
+  claim every at in 0..currency_count {
     result.rates[at] == month.quotes[at] * (100 + what_if.shifts[at])
   }
 
@@ -30,8 +35,8 @@ pub fn conditions_in(month: Month, declarations: [Declaration], what_if: WhatIf)
     }
   }
 
-  var rates: Rates = [1; 9]
-  for at in 0..9 { rates[at] = month.quotes[at] * (100 + what_if.shifts[at]) }
+  var rates: Rates = [1; currency_count]
+  for at in 0..currency_count { rates[at] = month.quotes[at] * (100 + what_if.shifts[at]) }
   Conditions {
     rates,
     declared: declared_in(declarations, month.date),
