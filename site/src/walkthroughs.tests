@@ -1,4 +1,4 @@
-// Short sessions that cross several panels, with the figures that the owner gave for them.
+// Short sessions that cross several panels, with README.md's figures or the owner's.
 import test_tabs { BrowserTab, css, open_tab }
 import ./driving/reading {
   headline_figures, order_rows, plan_offers, plan_totals, rows, supplier_rows,
@@ -28,6 +28,29 @@ fn exposed_as_planned(tab: BrowserTab) -> List<Text> { tab.texts(css(".plan .exp
 
 fn has_supplier_row(tab: BrowserTab, name: Str, standing: Str) -> Bool {
   supplier_rows(tab).any(row => row.starts_with(name) and row.ends_with(standing))
+}
+
+test "README.md's example runs as shown" {
+  set_time_limit(2m)
+  tab = open_tab("/")
+  expect tab.is_visible("December 2026")
+  expect headline_figures(tab)[0] == "11 of 17" and headline_figures(tab)[2] == "€15.2m"
+
+  tab.click("Avocet Hybrid")
+  expect rows(tab, [".facts dt", ".facts dt + dd"])
+    == ["Margin +0.66", "Regional content 75.66%", "Duty avoided a month €2,748,900"]
+  tab.click("Close")
+
+  tab.click("Vistula Cells")
+  expect tab.is_visible("5 models would fail, with these assemblies")
+  expect tab.has_text(css(".impact .total"), "€14,797,150 of duty at stake a month")
+  expect rows(tab, [".turned .name", ".turned .shift"]).has("Avocet Hybrid +0.66 → −7.11")
+
+  tab.click("Find the cheapest plan")
+  expect headline_figures(tab)[0] == "17 of 17" and tab.is_visible(css(".order-list"))
+  expect plan_totals(tab) == "€239,442 €15,239,000 €14,999,558"
+  tab.click("Undo")
+  expect plan_offers(tab) == [] and headline_figures(tab)[0] == "11 of 17"
 }
 
 test "a plan's figures and its exposed cars follow the month" {
